@@ -1,0 +1,17 @@
+# Notes
+
+## Open questions about the spec
+1. **What is the thickness for?** The spec lets only the size class's limit decide a flag, so the thickness changes no verdict. The engineer has to supply limits that suit that glass. The report states the thickness, and gives each warp as a multiple of it.
+2. **Which rotation does the jig use?** We give a unit quaternion, as w, x, y, z. Check that against the real jig.
+3. **Which corner is the fourth?** We take the one diagonally opposite the corner that names the panel, and put the plane through the other three. On a panel that is far from a parallelogram, another corner would give another warp.
+4. **In what unit is the allowed twist?** It is compared with the warp, so we take it as millimetres at the fourth corner.
+5. **How does an edge become whole millimetres?** We round to the nearest, and a half goes up, so that noise in a CAD export doesn't move a 1500 mm edge into another class.
+6. **What of a panel whose three corners are on one line?** It has no plane and no warp, so it belongs in neither list. We refuse the whole grid, and name the panel.
+
+## Rules that must always hold
+1. A panel is flagged if and only if its warp exceeds the limit of its size class. No rounding lets a panel through, or flags one that is exactly at its limit.
+2. Every panel of the grid is in the report exactly once, as accepted or as flagged.
+3. Every length in whole millimetres falls in exactly one size class, and a panel's class is that of its longest edge.
+4. A label that is read prints back as the same text, and no two panels share a label.
+5. The three angles and the jig rotation are the same rotation, and it lays a flat panel on its three corners.
+6. Input with a mistake in it gives no report, so nobody orders glass from half of one.
