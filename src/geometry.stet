@@ -1,12 +1,18 @@
-// A panel's corners, and its edges. All of the arithmetic is on whole nanometres, so that no
+// A panel's corners, its edges and its warp. They're measured in whole nanometres, so that no
 // rounding error can decide a panel's class or whether it's flagged.
+part proofs/geometry
+
+import big { Integer }
 
 // The range is what lets the product of two differences fit in an i128.
 pub type Coordinate = PreciseMillimetres where -1_000_000_000_000 <= it <= 1_000_000_000_000
 pub type PreciseMillimetres = Decimal(6)
 pub type WholeMillimetres = Int where it >= 0
+pub type Millimetres = Decimal(3)
+pub type Warp = Millimetres where it >= 0
 
 const nanometres_per_millimetre = 1_000_000
+const nanometres_per_micrometre = 1000
 
 pub data Point { x: Coordinate, y: Coordinate, z: Coordinate }
 
@@ -20,15 +26,28 @@ fn Point.offset_to(self, end: Point) -> Offset {
   Offset { x: end.x.units - @x.units, y: end.y.units - @y.units, z: end.z.units - @z.units }
 }
 
-// The square of the distance, in nanometres.
-spec fn distance_squared(a: Point, b: Point) -> Int {
-  x = b.x.units - a.x.units
-  y = b.y.units - a.y.units
-  z = b.z.units - a.z.units
-  x * x + y * y + z * z
+// The claims use these vectors, whose numbers have no limit. They share nothing with the code.
+spec data Vector { x: Int, y: Int, z: Int }
+
+spec fn between(a: Point, b: Point) -> Vector {
+  Vector { x: b.x.units - a.x.units, y: b.y.units - a.y.units, z: b.z.units - a.z.units }
 }
 
-// Whether `length` is the nearest whole number to the longest edge, where a half goes up.
+spec fn dot(a: Vector, b: Vector) -> Int { a.x * b.x + a.y * b.y + a.z * b.z }
+
+spec fn cross(a: Vector, b: Vector) -> Vector {
+  Vector { x: a.y * b.z - a.z * b.y, y: a.z * b.x - a.x * b.z, z: a.x * b.y - a.y * b.x }
+}
+
+spec fn distance_squared(a: Point, b: Point) -> Int { dot(between(a, b), between(a, b)) }
+
+// Whether `millimetres` is the nearest whole number to a length, where a half goes up.
+spec fn rounds_to(length_squared: Int, millimetres: Int) -> Bool {
+  low = max(millimetres * 1_000_000 - 500_000, 0)
+  high = millimetres * 1_000_000 + 500_000
+  low * low <= length_squared < high * high
+}
+
 pub spec fn is_longest_edge(corners: Corners, length: Int) -> Bool {
   longest_squared = max(
     max(
@@ -40,9 +59,7 @@ pub spec fn is_longest_edge(corners: Corners, length: Int) -> Bool {
       distance_squared(corners.next_row, corners.fourth),
     ),
   )
-  low = max(length * 1_000_000 - 500_000, 0)
-  high = length * 1_000_000 + 500_000
-  low * low <= longest_squared < high * high
+  rounds_to(longest_squared, length)
 }
 
 // Returns the square root, rounded down.
@@ -61,19 +78,110 @@ fn square_root(square: i128) -> Int {
   low
 }
 
-fn Offset.length_squared(self) -> i128 { i128(@x) * @x + i128(@y) * @y + i128(@z) * @z }
+fn Point.squared_distance_to(self, end: Point) -> i128 {
+  claim result == distance_squared(self, end)
+
+  offset = @offset_to(end)
+  i128(offset.x) * offset.x + i128(offset.y) * offset.y + i128(offset.z) * offset.z
+}
+
+fn nearest_millimetre(square_nanometres: i128) -> WholeMillimetres {
+  claim rounds_to(square_nanometres, result)
+
+  (square_root(square_nanometres) + nanometres_per_millimetre / 2) / nanometres_per_millimetre
+}
 
 pub fn Corners.longest_edge(self) -> WholeMillimetres {
   claim is_longest_edge(self, result)
 
-  from_origin = max(
-    @origin.offset_to(@next_column).length_squared(),
-    @origin.offset_to(@next_row).length_squared(),
+  nearest_millimetre(
+    max(
+      max(@origin.squared_distance_to(@next_column), @origin.squared_distance_to(@next_row)),
+      max(@next_column.squared_distance_to(@fourth), @next_row.squared_distance_to(@fourth)),
+    )
   )
-  to_fourth = max(
-    @next_column.offset_to(@fourth).length_squared(),
-    @next_row.offset_to(@fourth).length_squared(),
-  )
-  nanometres = square_root(max(from_origin, to_fourth))
-  (nanometres + nanometres_per_millimetre / 2) / nanometres_per_millimetre
+}
+
+spec fn normal_of(corners: Corners) -> Vector {
+  cross(between(corners.origin, corners.next_column), between(corners.origin, corners.next_row))
+}
+
+// Whether the fourth corner is further than this from the plane of the other three. The distance is
+// |diagonal · normal| / |normal|, and squaring both sides leaves only whole numbers.
+pub spec fn warp_exceeds(corners: Corners, micrometres: Int) -> Bool {
+  normal = normal_of(corners)
+  volume = dot(between(corners.origin, corners.fourth), normal)
+  volume * volume > micrometres * micrometres * (dot(normal, normal) * 1_000_000)
+}
+
+// At right angles to the panel's plane, and of any length.
+data Normal { x: i128, y: i128, z: i128 }
+
+fn Corners.normal(self) -> Normal {
+  claim result.x == normal_of(self).x, result.y == normal_of(self).y, result.z == normal_of(self).z
+
+  a = @origin.offset_to(@next_column)
+  b = @origin.offset_to(@next_row)
+  Normal {
+    x: i128(a.y) * b.z - i128(a.z) * b.y,
+    y: i128(a.z) * b.x - i128(a.x) * b.z,
+    z: i128(a.x) * b.y - i128(a.y) * b.x,
+  }
+}
+
+fn Normal.dot(self, x: i128, y: i128, z: i128) -> Integer {
+  claim result.value() == @x * x + @y * y + @z * z
+
+  wide_product(@x, x).add(wide_product(@y, y)).add(wide_product(@z, z))
+}
+
+fn wide_product(a: i128, b: i128) -> Integer { Integer.from_i128(a).mul(Integer.from_i128(b)) }
+
+// False if the three corners that set the plane are on one line.
+pub fn Corners.has_plane(self) -> Bool {
+  claim result == (dot(normal_of(self), normal_of(self)) > 0)
+
+  proof only_zero_has_no_length(normal_of(self))
+  @normal() != Normal { x: 0, y: 0, z: 0 }
+}
+
+// Whether `root` is the least whole number whose square is at least dividend / divisor.
+spec fn is_root_rounded_up(root: Int, dividend: Int, divisor: Int) -> Bool {
+  root >= 0
+    and dividend <= root * root * divisor
+    and (root == 0 or dividend > (root - 1) * (root - 1) * divisor)
+}
+
+fn root_of_ratio_rounded_up(dividend: Integer, divisor: Integer) -> Int {
+  proved require dividend.value() >= 0 and divisor.value() > 0
+  claim is_root_rounded_up(result, dividend.value(), divisor.value())
+
+  ratio = dividend.div_rounded(divisor, :ceiling) else panic("the divisor isn't 0")
+  square = ratio.to_i128() else panic("a warp is no longer than the panel's diagonal")
+  prove (square - 1) * divisor.value() < dividend.value() <= square * divisor.value()
+  if square == 0 { 0 } else { square_root(square - 1) + 1 }
+}
+
+// Returns how far the fourth corner is from the plane of the other three. It's rounded up, and so
+// it's over a limit exactly when the true distance is.
+pub fn Corners.warp(self) -> Warp {
+  require @has_plane()
+  claim every limit: Warp { (result > limit) == warp_exceeds(self, limit.units) }
+
+  normal = @normal()
+  diagonal = @origin.offset_to(@fourth)
+  volume = normal.dot(diagonal.x, diagonal.y, diagonal.z)
+  area_squared = normal.dot(normal.x, normal.y, normal.z)
+  dividend = volume.mul(volume)
+  divisor = area_squared.mul_int(nanometres_per_micrometre * nanometres_per_micrometre)
+  micrometres = root_of_ratio_rounded_up(dividend, divisor)
+  prove volume.value() == dot(between(@origin, @fourth), normal_of(self))
+  prove area_squared.value() == dot(normal_of(self), normal_of(self))
+  prove every limit: Warp {
+    (micrometres > limit.units) == warp_exceeds(self, limit.units)
+  } by {
+    rounding_up_keeps_order(micrometres, dividend.value(), divisor.value(), limit.units)
+  }
+
+  Millimetres.units(micrometres)
 }

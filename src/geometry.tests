@@ -24,3 +24,45 @@ test "the longest edge that the coordinates allow" {
 
   expect corners.longest_edge() == 3_464_101_615_138
 }
+
+test "the warp is the same above and below the plane, and is rounded up" {
+  expect rectangle(1000, 2000).warp() == 0
+  expect rectangle(1000, 2000, lift: each(12.5, -12.5)).warp() == 12.5
+  expect rectangle(1000, 2000, lift: each(12.500001, -12.500001)).warp() == 12.501
+  expect rectangle(1000, 2000, lift: 0.000001).warp() == 0.001
+}
+
+test "the warp is measured at right angles to a sloping panel" {
+  // The slope is 3 in 4, so a lift of 10 is 8 from the plane.
+  corners = Corners {
+    origin: point(0, 0, 0),
+    next_column: point(800, 0, 600),
+    next_row: point(0, 1000, 0),
+    fourth: point(800, 1000, 610),
+  }
+
+  expect corners.warp() == 8
+}
+
+test "three corners on one line have no plane" {
+  expect not rectangle(0, 1000).has_plane()
+  expect not Corners { ..rectangle(1000, 1000), next_row: point(2000, 0, 0) }.has_plane()
+  expect Corners { ..rectangle(1000, 1000), next_row: point(2000, 0.000001, 0) }.has_plane()
+}
+
+test "the largest warp that the coordinates allow" {
+  corners = Corners {
+    origin: point(far, -far, -far),
+    next_column: point(-far, far, -far),
+    next_row: point(-far, -far, far),
+    fourth: point(far, far, far),
+  }
+
+  expect corners.warp() == 2_309_401_076_758.504
+}
+
+test "the warp is the same whichever way the grid is numbered" (corners: Corners) {
+  if not corners.has_plane() { return }
+  transposed = Corners { ..corners, next_column: corners.next_row, next_row: corners.next_column }
+  expect transposed.warp() == corners.warp()
+}
