@@ -3,6 +3,8 @@
 part proofs/geometry
 
 import big { Integer }
+import vectors { Vec3, vec3 }
+import extra/space { Mat3 }
 
 // The range is what lets the product of two differences fit in an i128.
 pub type Coordinate = PreciseMillimetres where -1_000_000_000_000 <= it <= 1_000_000_000_000
@@ -143,6 +145,22 @@ pub fn Corners.has_plane(self) -> Bool {
 
   proof only_zero_has_no_length(normal_of(self))
   @normal() != Normal { x: 0, y: 0, z: 0 }
+}
+
+fn direction(x: i128, y: i128, z: i128) -> Vec3<F64> {
+  vec3(F64(x), F64(y), F64(z)).normalize() else panic("a plane's edge and normal aren't 0")
+}
+
+// The panel's own axes: x runs to the next column, z is the normal, and y leans toward the next
+// row. They only become floats here, after the cross product, so even a sliver's are accurate.
+pub fn Corners.axes(self) -> Mat3<F64> {
+  require @has_plane()
+
+  edge = @origin.offset_to(@next_column)
+  normal = @normal()
+  x = direction(edge.x, edge.y, edge.z)
+  z = direction(normal.x, normal.y, normal.z)
+  Mat3 { x, y: z.cross(x), z }
 }
 
 // Whether `root` is the least whole number whose square is at least dividend / divisor.

@@ -1,0 +1,84 @@
+// The rotations are applied here by textbook formulas, and not by the library that made them.
+import vectors { Vec3, vec3 }
+import ./geometry { Point }
+import ./samples { point, rectangle }
+
+type V3 = Vec3<F64>
+
+fn turn_pair(a: F64, b: F64, degrees: F64) -> (F64, F64) {
+  angle = degrees.to_radians()
+  (a * angle.cos() - b * angle.sin(), a * angle.sin() + b * angle.cos())
+}
+
+fn Angles.rotate(self, v: V3) -> V3 {
+  (rolled_y, rolled_z) = turn_pair(v.y, v.z, @roll)
+  (z, pitched_x) = turn_pair(rolled_z, v.x, @pitch)
+  (x, y) = turn_pair(pitched_x, rolled_y, @yaw)
+  vec3(x, y, z)
+}
+
+fn JigRotation.rotate(self, v: V3) -> V3 {
+  axis = vec3(@x, @y, @z)
+  v + axis.cross(axis.cross(v) + v * @w) * 2.0
+}
+
+fn toward(from: Point, to: Point) -> V3 {
+  offset = vec3(F64(to.x - from.x), F64(to.y - from.y), F64(to.z - from.z))
+  offset.normalize() else panic("the corners differ")
+}
+
+fn check_lies_on_its_corners(corners: Corners) {
+  Rotation { angles, jig } = of_panel(corners)
+  (x, y, z) = (vec3(1.0, 0.0, 0.0), vec3(0.0, 1.0, 0.0), vec3(0.0, 0.0, 1.0))
+  for axis in [x, y, z] {
+    expect (angles.rotate(axis) - jig.rotate(axis)).length() < 1e-9
+  }
+
+  to_next_row = toward(corners.origin, corners.next_row)
+  expect (jig.rotate(x) - toward(corners.origin, corners.next_column)).length() < 1e-9
+  expect jig.rotate(z).dot(to_next_row).abs() < 1e-9
+  expect jig.rotate(y).dot(to_next_row) > -1e-9
+  expect jig.w >= 0.0
+}
+
+fn spanning(next_column: Point, next_row: Point) -> Corners {
+  Corners { ..rectangle(1, 1), next_column, next_row }
+}
+
+fn rounded_angles(next_column: Point, next_row: Point) -> (F64, F64, F64) {
+  angles = of_panel(spanning(next_column, next_row)).angles
+  (angles.yaw.round_to(6), angles.pitch.round_to(6), angles.roll.round_to(6))
+}
+
+test "a level panel along the building's axes isn't rotated" {
+  expect of_panel(rectangle(1000, 2000, lift: 50)).jig
+    == JigRotation { w: 1.0, x: 0.0, y: 0.0, z: 0.0 }
+  expect rounded_angles(point(1, 0, 0), point(0, 1, 0)) == (0.0, 0.0, 0.0)
+}
+
+test "each angle turns counterclockwise about its own axis" {
+  expect rounded_angles(point(1, 1, 0), point(-1, 1, 0)) == (45.0, 0.0, 0.0)
+  expect rounded_angles(point(1, 0, -1), point(0, 1, 0)) == (0.0, 45.0, 0.0)
+  expect rounded_angles(point(1, 0, 0), point(0, 1, 1)) == (0.0, 0.0, 45.0)
+}
+
+test "a panel whose first edge is vertical has no roll" {
+  expect rounded_angles(point(0, 0, 1), point(-1, 0, 0)) == (90.0, -90.0, 0.0)
+}
+
+test "a first edge that's all but vertical" {
+  edge = point(each(0, 0.000001, -0.00001, 0.001), each(0, 0.000001, -0.0001), each(3000, -3000))
+  check_lies_on_its_corners(spanning(edge, point(600, each(800, -800), 0)))
+}
+
+test "every panel along the axes and their diagonals" {
+  corners = spanning(
+    point(each(-1, 0, 1), each(-1, 0, 1), each(-1, 0, 1)),
+    point(each(-1, 0, 1), each(-1, 0, 1), each(-1, 0, 1)),
+  )
+  if corners.has_plane() { check_lies_on_its_corners(corners) }
+}
+
+test "both forms lay a flat panel on its three corners" (corners: Corners) {
+  if corners.has_plane() { check_lies_on_its_corners(corners) }
+}
