@@ -1,5 +1,6 @@
 // Values that the tests of several modules share.
 import ./geometry { Coordinate, Corners, Point }
+import ./labels { Label }
 
 pub fn point(x: Coordinate, y: Coordinate, z: Coordinate) -> Point { Point { x, y, z } }
 
@@ -11,4 +12,18 @@ pub fn rectangle(width: Coordinate, height: Coordinate, lift: Coordinate = 0) ->
     next_row: point(0, height, 0),
     fourth: point(width, height, lift),
   }
+}
+
+pub fn label(text: Str) -> Label { labels.parse(text) else panic("that's a label") }
+
+// The corners of a level grid of squares, 1000 on a side.
+pub fn level_points(columns: Int, rows: Int) -> Map<Label, Point> {
+  var points = Map<Label, Point>()
+  for row in 1..=rows {
+    for column in 1..=columns {
+      points[Label { column, row }] = point(Coordinate(column * 1000), Coordinate(row * 1000), 0)
+    }
+  }
+
+  points
 }

@@ -1,0 +1,85 @@
+// The grid of corner points. A panel has the label of its corner with the lowest column and row.
+import ./geometry { Corners, Point }
+import ./labels { Label, Ordinal }
+
+// `columns` and `rows` count corners, so there's one fewer of each of panels.
+pub type Grid {
+  pub readonly columns: Ordinal,
+  pub readonly rows: Ordinal,
+  pub readonly points: Map<Label, Point>,
+}
+  claim @columns >= 2 and @rows >= 2
+  // The corners fill a rectangle, and none is outside it.
+  claim every label: Label {
+    @points.has(label) == (label.column <= @columns and label.row <= @rows)
+  }
+
+pub type Problem = too_small | missing_corner(Label)
+
+pub Problem is Shown {
+  fn text(self) -> Text {
+    match self {
+      :too_small => "a grid needs at least two columns and two rows of corners"
+      :missing_corner(label) => "corner {label} is missing"
+    }
+  }
+}
+
+pub fn Grid.new(take points: Map<Label, Point>) -> Grid {
+  claim if succeeds { identical(result.points, old points) }
+
+  var columns: Ordinal = 1, rows: Ordinal = 1
+  for label, _ in points {
+    columns = max(columns, label.column)
+    rows = max(rows, label.row)
+  }
+
+  if columns < 2 or rows < 2 { fail Problem.too_small }
+
+  // This stops at the first gap, so a mistyped label such as A1000000000 costs no time.
+  for row in 0..rows {
+    invariant every label: Label {
+      if label.row <= row and label.column <= columns { points.has(label) }
+    }
+
+    for column in 0..columns {
+      invariant every label: Label {
+        if label.row == row + 1 and label.column <= column { points.has(label) }
+      }
+
+      label = Label { column: column + 1, row: row + 1 }
+      if not points.has(label) { fail Problem.missing_corner(label) }
+    }
+  }
+
+  Grid { columns, rows, points }
+}
+
+pub fn Grid.has_panel(self, panel: Label) -> Bool {
+  // There's a panel wherever the engineer gave a corner one column and one row further on.
+  claim result
+    == (panel.column < Int.max_value()
+      and panel.row < Int.max_value()
+      and @points.has(Label { column: panel.column + 1, row: panel.row + 1 }))
+
+  panel.column < @columns and panel.row < @rows
+}
+
+pub fn Grid.corners_of(self, panel: Label) -> Corners {
+  require @has_panel(panel)
+
+  Label { column, row } = panel
+  Corners {
+    origin: @point_at(column, row),
+    next_column: @point_at(column + 1, row),
+    next_row: @point_at(column, row + 1),
+    fourth: @point_at(column + 1, row + 1),
+  }
+}
+
+fn Grid.point_at(self, column: Ordinal, row: Ordinal) -> Point {
+  require column <= @columns, row <= @rows
+  claim never panics
+
+  @points.get(Label { column, row }) else panic("a grid has no gaps")
+}

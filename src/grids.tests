@@ -1,0 +1,31 @@
+import ./samples { label, level_points, point }
+
+test "a panel lies between its own corner and the next column and row" {
+  grid = Grid(level_points(4, 3))
+  expect grid.corners_of(label("C2")) == Corners {
+    origin: point(3000, 2000, 0),
+    next_column: point(4000, 2000, 0),
+    next_row: point(3000, 3000, 0),
+    fourth: point(4000, 3000, 0),
+  }
+
+  expect not grid.has_panel(label(each("D1", "A3")))
+}
+
+test "a grid without a panel is refused" {
+  (columns, rows) = each((0, 0), (1, 1), (5, 1), (1, 5))
+  expect Grid(level_points(columns, rows)) fails Problem.too_small
+}
+
+test "any missing corner is named" {
+  missing = Label { column: each(1..=3), row: each(1..=3) }
+  var points = level_points(3, 3)
+  _ = points.swap_remove(missing)
+  expect Grid(points) fails Problem.missing_corner(missing)
+}
+
+test "a stray corner far away is refused at once" {
+  var points = level_points(2, 2)
+  points[Label { column: Int.max_value(), row: Int.max_value() }] = point(0, 0, 0)
+  expect Grid(points) fails Problem.missing_corner(label("C1"))
+}
