@@ -1,0 +1,108 @@
+// Measures every panel of a grid, and sorts them into those that can be cold-bent and the rest.
+import ./classes { Classes, SizeClass }
+import ./geometry { Warp, WholeMillimetres, is_longest_edge, warp_exceeds }
+import ./grids { Grid }
+import ./labels { Label }
+import ./rotations { Rotation }
+
+pub data Panel {
+  label: Label,
+  longest_edge: WholeMillimetres,
+  class: SizeClass,
+  warp: Warp,
+  rotation: Rotation,
+}
+
+pub data Schedule { accepted: List<Panel>, flagged: List<Panel> }
+
+pub data NoPlane { panel: Label }
+
+pub NoPlane is Shown {
+  fn text(self) -> Text {
+    "panel {@panel} has no plane, because its first three corners are on one line"
+  }
+}
+
+// How far the warp is over the limit. It's above 0 exactly when the panel is flagged.
+pub fn Panel.excess(self) -> geometry.Millimetres { @warp - @class.max_warp }
+
+// Whether the panel is in the grid, with the class that its longest edge falls in.
+spec fn is_classed(panel: Panel, grid: Grid, size_classes: Classes) -> Bool {
+  grid.has_panel(panel.label)
+    and is_longest_edge(grid.corners_of(panel.label), panel.longest_edge)
+    and any position, class in size_classes.all {
+      class == panel.class and size_classes.covers(position, panel.longest_edge)
+    }
+}
+
+// This goes by the grid's own points, and not by the rounded warp that the panel holds.
+spec fn is_over_limit(panel: Panel, grid: Grid) -> Bool {
+  grid.has_panel(panel.label)
+    and warp_exceeds(grid.corners_of(panel.label), panel.class.max_warp.units)
+}
+
+fn measure(label: Label, grid: Grid, size_classes: Classes) -> Panel {
+  require grid.has_panel(label)
+  claim succeeds == grid.corners_of(label).has_plane()
+  claim if succeeds {
+    result.label == label and is_classed(result, grid, size_classes)
+  }
+
+  claim if succeeds { (result.excess() > 0) == is_over_limit(result, grid) }
+
+  corners = grid.corners_of(label)
+  if not corners.has_plane() { fail NoPlane { panel: label } }
+  longest_edge = corners.longest_edge()
+  Panel {
+    label,
+    longest_edge,
+    class: size_classes.all[size_classes.position_for(longest_edge)],
+    warp: corners.warp(),
+    rotation: rotations.of_panel(corners),
+  }
+}
+
+spec fn times_listed(schedule: Schedule, label: Label) -> Int {
+  schedule.accepted.count(panel => panel.label == label)
+    + schedule.flagged.count(panel => panel.label == label)
+}
+
+pub fn fit(grid: Grid, size_classes: Classes) -> Schedule {
+  // Each panel is listed exactly once, and nothing else is listed.
+  claim if succeeds {
+    every label: Label {
+      times_listed(result, label) == if grid.has_panel(label) { 1 } else { 0 }
+    }
+  }
+
+  // A panel is flagged if and only if its warp exceeds the limit of its class.
+  claim if succeeds {
+    every panel in result.flagged {
+      is_classed(panel, grid, size_classes) and is_over_limit(panel, grid)
+    }
+  }
+
+  claim if succeeds {
+    every panel in result.accepted {
+      is_classed(panel, grid, size_classes) and not is_over_limit(panel, grid)
+    }
+  }
+
+  // A grid is refused only for a panel that has no plane.
+  claim if fails {
+    any label: Label {
+      grid.has_panel(label) and not grid.corners_of(label).has_plane()
+    }
+  }
+
+  var schedule = Schedule { accepted: [], flagged: [] }
+  panels = grid.panels()
+  for at, label in panels {
+    invariant every each: Label { times_listed(schedule, each) == panels[..at].count_of(each) }
+
+    panel = measure(label, grid, size_classes)
+    if panel.excess() > 0 { schedule.flagged.push(panel) } else { schedule.accepted.push(panel) }
+  }
+
+  schedule
+}

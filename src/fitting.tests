@@ -1,0 +1,45 @@
+import ./geometry { Coordinate }
+import ./samples { label, level_points, point }
+
+fn two_classes() -> Classes {
+  Classes([
+    SizeClass { name: "small", max_edge: 1000, max_warp: 10 },
+    SizeClass { name: "large", max_edge: none, max_warp: 20 },
+  ])
+}
+
+// Fits one panel, 1000 high, whose fourth corner is raised by `lift`.
+fn fit_one(width: Coordinate, lift: Coordinate) -> Schedule {
+  points = Map.of_pairs([
+    (label("A1"), point(0, 0, 0)),
+    (label("B1"), point(width, 0, 0)),
+    (label("A2"), point(0, 1000, 0)),
+    (label("B2"), point(width, 1000, lift)),
+  ])
+  fit(Grid(points), two_classes())
+}
+
+fn names(panels: [Panel]) -> Text { panels.map(panel => panel.label.text()).join(" ") }
+
+test "a panel exactly at its limit is accepted, and one a nanometre over is flagged" {
+  expect names(fit_one(1000, lift: each(10, -10)).accepted) == "A1"
+  expect fit_one(1000, lift: each(10.000001, -10.000001)).flagged[0].excess() == 0.001
+}
+
+test "the longest edge chooses the limit" {
+  // The lift stretches an edge of 1000.3 to 1000.41, and one of 1000.4 to 1000.51.
+  expect fit_one(1000.3, lift: 15).flagged[0].class.name == "small"
+  expect fit_one(1000.4, lift: 15).accepted[0].class.name == "large"
+}
+
+test "a raised corner warps the four panels around it, which are listed row by row" {
+  var points = level_points(4, 4)
+  points[label("B2")] = point(2000, 2000, 12)
+  schedule = fit(Grid(points), two_classes())
+  expect names(schedule.flagged) == "A1 B1 A2 B2"
+  expect names(schedule.accepted) == "C1 C2 A3 B3 C3"
+}
+
+test "a panel with no plane refuses the grid" {
+  expect fit_one(0, lift: 5) fails NoPlane { panel: label("A1") }
+}
