@@ -1,4 +1,5 @@
 // Size classes, and the warp that each allows.
+import csv
 import ./geometry { Warp, WholeMillimetres }
 
 pub type Name = Text where not it.is_blank(), "can't be blank"
@@ -6,6 +7,7 @@ pub type Name = Text where not it.is_blank(), "can't be blank"
 // A class starts a millimetre above the one before it, and the first starts at 0. So there's no way
 // to write a gap or an overlap.
 pub data SizeClass { name: Name, max_edge: WholeMillimetres?, max_warp: Warp }
+pub SizeClass is csv.Csv { name as "class" }
 
 pub type Classes { pub readonly all: List<SizeClass> }
   claim is_ladder(@all)

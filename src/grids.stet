@@ -86,17 +86,27 @@ fn Grid.point_at(self, column: Ordinal, row: Ordinal) -> Point {
 
 // Lists the panels row by row.
 pub fn Grid.panels(self) -> List<Label> {
-  claim every label: Label { result.count_of(label) == if @has_panel(label) { 1 } else { 0 } }
+  claim every label: Label {
+    result.count_of(label) == if @has_panel(label) { 1 } else { 0 }
+  }
 
   var panels = List<Label>()
   for row in 1..@rows {
     invariant every label: Label {
       panels.count_of(label) == if label.row < row and label.column < @columns { 1 } else { 0 }
     }
+
     for column in 1..@columns {
       invariant every label: Label {
-        panels.count_of(label) == if (label.row < row and label.column < @columns) or (label.row == row and label.column < column) { 1 } else { 0 }
+        panels.count_of(label)
+          == if (label.row < row and label.column < @columns)
+              or (label.row == row and label.column < column) {
+                1
+              } else {
+                0
+              }
       }
+
       panels.push(Label { column, row })
     }
   }

@@ -1,0 +1,73 @@
+import ./samples { label, point }
+
+const square = "corner,x,y,z\nA1,0,0,0\nB1,1000,0,0\nA2,0,1000,0\nB2,1000,1000,5\n"
+const class_header = "class,max_edge,max_warp\n"
+
+fn grid_error(text: Str) -> Text {
+  _ = read_grid(text) catch e { return "{e}" }
+  "no error"
+}
+
+fn classes_error(text: Str) -> Text {
+  _ = read_classes(text) catch e { return "{e}" }
+  "no error"
+}
+
+test "a spreadsheet's export is read, with its rows and columns in any order" {
+  text = "\u{feff}Z, X, Y, Corner, note\r\n5, 1e3, 1000, B2, ridge\r\n0,0,0,A1,\r\n\r\n0,0,1000,A2,\r\n0,1000,0,B1,"
+  expect read_grid(text).points == read_grid(square).points
+  expect read_grid(text).corners_of(label("A1")).fourth == point(1000, 1000, 5)
+}
+
+test "a coordinate is exact to six places, and rounded beyond them" {
+  expect parse_coordinate("999999999999.999999") == 999_999_999_999.999999
+  expect parse_coordinate("1499.9999999999998") == 1500
+  expect parse_coordinate("-0.0000016") == -0.000002
+  expect parse_coordinate("6.123233995736766E-17") == 0
+  expect parse_coordinate(each("", "NaN", "inf", "1,5", "5mm", "1e999", "-1000000000000.000001"))
+    is none
+}
+
+test "a mistake in the grid is explained" {
+  expect grid_error(square + "B1,1000,0,0") == "corner B1 is given twice, on line 6"
+  expect grid_error(square + "c1,0,0,0") == `"c1" isn't a label such as A1 or AB12, on line 6`
+  expect grid_error(square + "C1,0,2m,0")
+    == `"2m" isn't a number of millimetres from -1e12 to 1e12, on line 6`
+  expect grid_error(square + "C1,0,0,0") == "corner C2 is missing"
+  expect grid_error(square + "C1,0,0,0,5")
+    == "a row has a different number of cells than the header, on line 6"
+  expect grid_error("corner,x,y\nA1,0,0") == "z: there's no column with this name, on line 2"
+  expect grid_error("") == "a grid needs at least two columns and two rows of corners"
+}
+
+test "classes are read in order" {
+  expect read_classes(class_header + "small, 1500, 7.5\nlarge, , 0\n").all == [
+    SizeClass { name: "small", max_edge: 1500, max_warp: 7.5 },
+    SizeClass { name: "large", max_edge: none, max_warp: 0 },
+  ]
+}
+
+test "a mistake in the classes is explained" {
+  expect classes_error(class_header) == "there are no size classes"
+  expect classes_error("class,max_warp\nS,1")
+    == "max_edge: there's no column with this name, on line 2"
+
+  (row, reason) = each(
+    ("S,,-1", "max_warp: must be at least 0"),
+    ("S,,", "max_warp: is empty, but must be a number with at most 3 decimal places"),
+    ("S,,1.0005", "max_warp: must be a number with at most 3 decimal places"),
+    ("S,1.5,1", "max_edge: must be a whole number"),
+    ("S,-1,1", "max_edge: must be at least 0"),
+    (",,1", "class: can't be blank"),
+  )
+  expect classes_error(class_header + row) == "{reason}, on line 2"
+}
+
+// Changes one byte of a valid file, or cuts the file there.
+test "a damaged file is read or refused, and never panics" (position: u8, new_byte: u8?) {
+  var bytes = copy each(square, "{class_header}S,1500,7.5\nL,,12\n").bytes
+  at = Int(position) % bytes.size
+  if new_byte is some(byte) { bytes[at] = byte } else { bytes.truncate(at) }
+  _ = grid_error(bytes.utf8_lossy())
+  _ = classes_error(bytes.utf8_lossy())
+}
