@@ -15,3 +15,15 @@
 4. A label that is read prints back as the same text, and no two panels share a label.
 5. The three angles and the jig rotation are the same rotation, and it lays a flat panel on its three corners.
 6. Input with a mistake in it gives no report, so nobody orders glass from half of one.
+
+## Other rules
+- The panel's normal follows the grid's numbering by the right-hand rule, and is never flipped to point up. So a level panel has a roll of ±180° if its rows run toward -y while its columns run toward +x.
+- If a panel's first edge is vertical, yaw and roll turn about the same line, and the roll is given as 0.
+- The jig rotation's w is never negative.
+- A warp counts the same on either side of the plane.
+- A panel's outline isn't checked. One that is concave or crosses itself is measured like any other.
+- A label is read only as it prints, so `a1` and `A01` are refused.
+- A corner that is missing or given twice refuses the grid, and two classes can't share a name.
+- Only the first mistake in the input is reported.
+- In both files, a heading's case and the spaces around a cell don't matter, and other columns are ignored.
+- Each list in the report goes row by row, and a list with no panels says `none`.
