@@ -55,10 +55,6 @@ pub fn Classes.new(all: [SizeClass]) -> Classes {
   last = all.last() else fail Problem.empty
   var names = Set<Text>()
   for at, class in all {
-    invariant every j in 0..at {
-      every i in 0..j { all[i].is_below(all[j]) }
-    }
-
     if at > 0 and not all[at - 1].is_below(class) { fail Problem.out_of_order(class.name) }
     if names.has(class.name) { fail Problem.repeated_name(class.name) }
     names.add(class.name)

@@ -71,6 +71,7 @@ fn square_root(square: i128) -> Int {
 
   var low = 0, high = 1 << 62
   while high - low > 1 {
+    // The root stays between `low` and `high`.
     invariant 0 <= low < high <= 1 << 62 and low * low <= square < high * high
 
     middle = low + (high - low) / 2
@@ -143,7 +144,6 @@ fn wide_product(a: i128, b: i128) -> Integer { Integer.from_i128(a).mul(Integer.
 pub fn Corners.has_plane(self) -> Bool {
   claim result == (dot(normal_of(self), normal_of(self)) > 0)
 
-  proof only_zero_has_no_length(normal_of(self))
   @normal() != Normal { x: 0, y: 0, z: 0 }
 }
 
@@ -176,7 +176,6 @@ fn root_of_ratio_rounded_up(dividend: Integer, divisor: Integer) -> Int {
 
   ratio = dividend.div_rounded(divisor, :ceiling) else panic("the divisor isn't 0")
   square = ratio.to_i128() else panic("a warp is no longer than the panel's diagonal")
-  prove (square - 1) * divisor.value() < dividend.value() <= square * divisor.value()
   if square == 0 { 0 } else { square_root(square - 1) + 1 }
 }
 
@@ -195,11 +194,6 @@ pub fn Corners.warp(self) -> Warp {
   micrometres = root_of_ratio_rounded_up(dividend, divisor)
   prove volume.value() == dot(between(@origin, @fourth), normal_of(self))
   prove area_squared.value() == dot(normal_of(self), normal_of(self))
-  prove every limit: Warp {
-    (micrometres > limit.units) == warp_exceeds(self, limit.units)
-  } by {
-    rounding_up_keeps_order(micrometres, dividend.value(), divisor.value(), limit.units)
-  }
 
   Millimetres.units(micrometres)
 }

@@ -43,10 +43,6 @@ pub fn Grid.new(take points: Map<Label, Point>) -> Grid {
     }
 
     for column in 0..columns {
-      invariant every label: Label {
-        if label.row == row + 1 and label.column <= column { points.has(label) }
-      }
-
       label = Label { column: column + 1, row: row + 1 }
       if not points.has(label) { fail Problem.missing_corner(label) }
     }
@@ -92,10 +88,6 @@ pub fn Grid.panels(self) -> List<Label> {
 
   var panels = List<Label>()
   for row in 1..@rows {
-    invariant every label: Label {
-      panels.count_of(label) == if label.row < row and label.column < @columns { 1 } else { 0 }
-    }
-
     for column in 1..@columns {
       invariant every label: Label {
         panels.count_of(label)

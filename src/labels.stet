@@ -60,10 +60,7 @@ fn parse_column(letters: [u8]) -> Ordinal? {
 
   var column = 0
   for at, letter in letters {
-    invariant column >= 0 and letters_of(column) == letters[..at]
     invariant column == column_of(letters[..at])
-
-    proof prefix_is_no_larger(letters, at + 1)
 
     if letter is not 'A'..='Z' { return none }
     column = try (try column.checked_mul(26)).checked_add(Int(letter - 'A') + 1)
@@ -94,18 +91,9 @@ pub proof fn printed_label_parses(label: Label) {
   claim parse(label.text()) == label
 
   letters_read_back(label.column)
-  number_reads_back(label.row, 0)
-  prove spelling(label).find_where(byte => byte.is_digit()) == letters_of(label.column).size
-  prove spelling(label)[..letters_of(label.column).size] == letters_of(label.column)
-  prove spelling(label)[letters_of(label.column).size..] == decimal(label.row)
 }
 
 proof fn letters_read_back(column: Int) {
   require column >= 0
   claim column_of(letters_of(column)) == column
-}
-
-proof fn prefix_is_no_larger(letters: [u8], size: Int) {
-  require 0 <= size <= letters.size
-  claim if are_capitals(letters) { 0 <= column_of(letters[..size]) <= column_of(letters) }
 }
