@@ -52,7 +52,7 @@ The panel's x axis runs from A1 to B1, its y axis is in the plane on A2's side, 
 ## What's proved
 These hold for every grid and table of classes, once they've been read:
 - A panel is flagged if and only if its exact warp exceeds the limit of its class, and that is the class of its longest edge. Looking up a panel's four corners in the grid is only tested.
-- Each panel is in exactly one of the two lists, once, and nothing else is in them. A complete grid is refused only if a panel's first three corners are on one line.
+- Each panel is in exactly one of the two lists, once, and nothing else is in them. Fitting gives up only if a panel's first three corners are on one line.
 - Every whole length falls in exactly one class.
 - Parsing a label and printing it gives back the same text, and every printed label parses back to itself.
 
