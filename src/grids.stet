@@ -64,6 +64,17 @@ pub fn Grid.has_panel(self, panel: Label) -> Bool {
 pub fn Grid.corners_of(self, panel: Label) -> Corners {
   require @has_panel(panel)
 
+  // These are the points that the engineer gave, so for panel A1 they're A1, B1, A2 and B2.
+  claim every label, point in @points {
+    match (label.column - panel.column, label.row - panel.row) {
+      (0, 0) => result.origin == point
+      (1, 0) => result.next_column == point
+      (0, 1) => result.next_row == point
+      (1, 1) => result.fourth == point
+      else => true
+    }
+  }
+
   Label { column, row } = panel
   Corners {
     origin: @point_at(column, row),
@@ -78,6 +89,21 @@ fn Grid.point_at(self, column: Ordinal, row: Ordinal) -> Point {
   claim never panics
 
   @points.get(Label { column, row }) else panic("a grid has no gaps")
+}
+
+// A check on `corners_of`: the glass has no gaps, because neighbours share both ends of an edge.
+pub proof fn neighbours_share_an_edge(grid: Grid, panel: Label, neighbour: Label) {
+  require grid.has_panel(panel), grid.has_panel(neighbour)
+
+  spec near = grid.corners_of(panel)
+  spec far = grid.corners_of(neighbour)
+  claim if neighbour.column == panel.column + 1 and neighbour.row == panel.row {
+    far.origin == near.next_column and far.next_row == near.fourth
+  }
+
+  claim if neighbour.column == panel.column and neighbour.row == panel.row + 1 {
+    far.origin == near.next_row and far.next_column == near.fourth
+  }
 }
 
 // Lists the panels row by row.
