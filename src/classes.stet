@@ -38,7 +38,15 @@ fn SizeClass.is_below(self, larger: SizeClass) -> Bool {
 // The classes rise, and the last has no upper end.
 spec fn is_ladder(all: [SizeClass]) -> Bool {
   all.size > 0 and all[all.size - 1].max_edge is none and every j in 0..all.size {
-    every i in 0..j { all[i].is_below(all[j]) }
+    every i in 0..j {
+      all[i].max_edge is some(lower) and (if all[j].max_edge is some(upper) { lower < upper })
+    }
+  }
+}
+
+spec fn has_distinct_names(all: [SizeClass]) -> Bool {
+  every j in 0..all.size {
+    every i in 0..j { all[i].name != all[j].name }
   }
 }
 
@@ -50,11 +58,16 @@ pub spec fn Classes.covers(self, position: Int, length: Int) -> Bool {
 }
 
 pub fn Classes.new(all: [SizeClass]) -> Classes {
+  claim succeeds == (is_ladder(all) and has_distinct_names(all))
   claim if succeeds { result.all == all }
 
   last = all.last() else fail Problem.empty
   var names = Set<Text>()
   for at, class in all {
+    invariant every name in names {
+      any i in 0..at { all[i].name == name }
+    }
+
     if at > 0 and not all[at - 1].is_below(class) { fail Problem.out_of_order(class.name) }
     if names.has(class.name) { fail Problem.repeated_name(class.name) }
     names.add(class.name)

@@ -25,15 +25,33 @@ pub Problem is Shown {
   }
 }
 
+spec fn fills_up_to(points: Map<Label, Point>, last: Label) -> Bool {
+  every label: Label {
+    points.has(label) == (label.column <= last.column and label.row <= last.row)
+  }
+}
+
 pub fn Grid.new(take points: Map<Label, Point>) -> Grid {
   claim if succeeds { identical(result.points, old points) }
 
+  // Any full rectangle of corners is accepted, and a corner that's called missing really is.
+  claim every last: Label {
+    if last.column >= 2 and last.row >= 2 and fills_up_to(old points, last) { succeeds }
+  }
+
+  claim if fails Problem.missing_corner(label) { not (old points).has(label) }
+
   var columns: Ordinal = 1, rows: Ordinal = 1
   for label, _ in points {
+    invariant columns == 1 or any seen, _ in points { seen.column == columns }
+    invariant rows == 1 or any seen, _ in points { seen.row == rows }
+
     columns = max(columns, label.column)
     rows = max(rows, label.row)
   }
 
+  prove columns == 1 or any label, _ in points { label.column == columns }
+  prove rows == 1 or any label, _ in points { label.row == rows }
   if columns < 2 or rows < 2 { fail Problem.too_small }
 
   // This stops at the first gap, so a mistyped label such as A1000000000 costs no time.

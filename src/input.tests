@@ -49,6 +49,9 @@ test "classes are read in order" {
 
 test "a mistake in the classes is explained" {
   expect classes_error(class_header) == "there are no size classes"
+  expect classes_error(class_header + "M,2500,20\nS,1500,12\nL,,30")
+    == "class S must take longer edges than the class before it"
+  expect classes_error(class_header + "S,1500,12\nS,,30") == "two classes are named S"
   expect classes_error("class,max_warp\nS,1")
     == "max_edge: there's no column with this name, on line 2"
 
