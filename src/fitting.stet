@@ -1,6 +1,6 @@
 // Measures every panel of a grid, and sorts them into those that can be cold-bent and the rest.
 import ./classes { Classes, SizeClass }
-import ./geometry { Warp, WholeMillimetres, is_longest_edge, warp_exceeds }
+import ./geometry { Warp, WholeMillimetres, is_longest_edge, is_warp, warp_exceeds }
 import ./grids { Grid }
 import ./labels { Label }
 import ./rotations { Rotation }
@@ -41,11 +41,27 @@ spec fn is_over_limit(panel: Panel, grid: Grid) -> Bool {
     and warp_exceeds(grid.corners_of(panel.label), panel.class.max_warp.units)
 }
 
+// Whether the panel holds the warp and the rotation of its own four corners.
+spec fn is_measured(panel: Panel, grid: Grid) -> Bool {
+  grid.has_panel(panel.label)
+    and grid.corners_of(panel.label).has_plane()
+    and is_warp(grid.corners_of(panel.label), panel.warp.units)
+    and identical(panel.rotation, rotations.of_panel(grid.corners_of(panel.label)))
+}
+
+// Whether the excess is the least by which the limit would have to rise for the panel to pass.
+spec fn has_true_excess(panel: Panel, grid: Grid) -> Bool {
+  grid.has_panel(panel.label)
+    and panel.excess() > 0
+    and is_warp(grid.corners_of(panel.label), panel.class.max_warp.units + panel.excess().units)
+}
+
 fn measure(label: Label, grid: Grid, size_classes: Classes) -> Panel {
   require grid.has_panel(label)
   claim succeeds == grid.corners_of(label).has_plane()
+  claim if fails NoPlane(refusal) { refusal.panel == label }
   claim if succeeds {
-    result.label == label and is_classed(result, grid, size_classes)
+    result.label == label and is_classed(result, grid, size_classes) and is_measured(result, grid)
   }
 
   claim if succeeds { (result.excess() > 0) == is_over_limit(result, grid) }
@@ -67,7 +83,7 @@ spec fn times_listed(schedule: Schedule, label: Label) -> Int {
     + schedule.flagged.count(panel => panel.label == label)
 }
 
-pub fn fit(grid: Grid, size_classes: Classes) -> Schedule {
+pub fn fit(grid: Grid, size_classes: Classes) -> Schedule fails NoPlane {
   // Each panel is listed exactly once, and nothing else is listed.
   claim if succeeds {
     every label: Label {
@@ -88,11 +104,18 @@ pub fn fit(grid: Grid, size_classes: Classes) -> Schedule {
     }
   }
 
-  // A grid is refused only for a panel that has no plane.
-  claim if fails {
-    any label: Label {
-      grid.has_panel(label) and not grid.corners_of(label).has_plane()
-    }
+  // The numbers that an engineer acts on are each panel's own.
+  claim if succeeds {
+    every panel in result.accepted { is_measured(panel, grid) }
+  }
+
+  claim if succeeds {
+    every panel in result.flagged { is_measured(panel, grid) and has_true_excess(panel, grid) }
+  }
+
+  // A grid is refused only for a panel that has no plane, and the refusal names it.
+  claim if fails NoPlane(refusal) {
+    grid.has_panel(refusal.panel) and not grid.corners_of(refusal.panel).has_plane()
   }
 
   var schedule = Schedule { accepted: [], flagged: [] }

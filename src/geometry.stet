@@ -117,6 +117,13 @@ pub spec fn warp_exceeds(corners: Corners, micrometres: Int) -> Bool {
   volume * volume > micrometres * micrometres * (dot(normal, normal) * 1_000_000)
 }
 
+// Whether this is the warp, rounded up: the fewest micrometres that the true warp doesn't exceed.
+pub spec fn is_warp(corners: Corners, micrometres: Int) -> Bool {
+  micrometres >= 0
+    and not warp_exceeds(corners, micrometres)
+    and (micrometres == 0 or warp_exceeds(corners, micrometres - 1))
+}
+
 // At right angles to the panel's plane, and of any length.
 data Normal { x: i128, y: i128, z: i128 }
 
@@ -183,6 +190,7 @@ fn root_of_ratio_rounded_up(dividend: Integer, divisor: Integer) -> Int {
 // it's over a limit exactly when the true distance is.
 pub fn Corners.warp(self) -> Warp {
   require @has_plane()
+  claim is_warp(self, result.units)
   claim every limit: Warp { (result > limit) == warp_exceeds(self, limit.units) }
 
   normal = @normal()
