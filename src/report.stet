@@ -1,7 +1,12 @@
 // Lays a schedule out as text: a summary, the flagged panels and then the accepted ones.
+part proofs/report
+
 import unicode { Align }
+import ./classes { Classes }
 import ./fitting { Panel, Schedule }
 import ./geometry { Millimetres }
+import ./grids { Grid }
+import ./labels { Label }
 
 pub type Thickness = Millimetres where it > 0
 
@@ -32,6 +37,8 @@ table Column | heading: Str | align: Align {
 fn fixed(number: F64, places: Int) -> Text { number.round_to(places).to_fixed(places) }
 
 fn cell(column: Column, panel: Panel, thickness: Thickness) -> Text {
+  claim says(result, column.heading, panel) by { labels.printed_label_parses(panel.label) }
+
   angles = panel.rotation.angles
   jig = panel.rotation.jig
   match column {
@@ -52,24 +59,82 @@ fn cell(column: Column, panel: Panel, thickness: Thickness) -> Text {
   }
 }
 
-fn panel_table(panels: [Panel], columns: [Column], thickness: Thickness) -> Text {
-  if panels.is_empty() { return "none\n" }
+const flagged_columns: List<Column> = Column.all.list()
+const accepted_columns: List<Column> = Column.all.filter(column => column != :over)
 
-  var rows: List<List<Text>> = [columns.map(column => Text(column.heading))]
-  for panel in panels {
-    rows.push(columns.map(column => cell(column, panel, thickness)))
+// Whether a cell says what a reader would expect under this heading.
+spec fn says(text: Str, heading: Str, panel: Panel) -> Bool {
+  angles = panel.rotation.angles
+  jig = panel.rotation.jig
+  match heading {
+    "panel" => labels.parse(text) == panel.label
+    "class" => text == panel.class.name
+    "edge" => text.to_int() == panel.longest_edge
+    "warp" => Millimetres.read(text) == panel.warp
+    "limit" => Millimetres.read(text) == panel.class.max_warp
+    "over" => Millimetres.read(text) == panel.excess()
+    "yaw" => text == fixed(angles.yaw, 3)
+    "pitch" => text == fixed(angles.pitch, 3)
+    "roll" => text == fixed(angles.roll, 3)
+    "jig_w" => text == fixed(jig.w, 6)
+    "jig_x" => text == fixed(jig.x, 6)
+    "jig_y" => text == fixed(jig.y, 6)
+    "jig_z" => text == fixed(jig.z, 6)
+    else => heading == "warp/t"
   }
-
-  unicode.format_table(rows, columns.map(column => column.align))
 }
 
-pub fn render(schedule: Schedule, thickness: Thickness) -> Text {
+fn panel_row(panel: Panel, columns: [Column], thickness: Thickness) -> List<Text> {
+  claim is_row_of(result, columns, panel)
+
+  columns.map(column => cell(column, panel, thickness))
+}
+
+spec fn is_row_of(row: [Text], columns: [Column], panel: Panel) -> Bool {
+  row.size == columns.size and every at, column in columns { says(row[at], column.heading, panel) }
+}
+
+// Returns the headings, and then one row for each panel.
+fn table_rows(panels: [Panel], columns: [Column], thickness: Thickness) -> List<List<Text>> {
+  claim result.size == panels.size + 1
+  claim result[0] == columns.map(column => Text(column.heading))
+  claim every at, panel in panels { is_row_of(result[at + 1], columns, panel) }
+
+  var rows: List<List<Text>> = [columns.map(column => Text(column.heading))]
+  for panel in panels { rows.push(panel_row(panel, columns, thickness)) }
+  rows
+}
+
+fn panel_table(panels: [Panel], columns: [Column], thickness: Thickness) -> Text {
+  claim panels.is_empty()
+    or result == unicode.format_table(
+      table_rows(panels, columns, thickness),
+      columns.map(column => column.align),
+    )
+
+  if panels.is_empty() { return "none\n" }
+  unicode.format_table(table_rows(panels, columns, thickness), columns.map(column => column.align))
+}
+
+fn summary(schedule: Schedule, thickness: Thickness) -> Text {
   Schedule { accepted, flagged } = schedule
   panels = (accepted.size + flagged.size).with_noun("panel")
   glass = "{thickness.text().without_trailing_zeros()} mm glass"
+  "{panels} of {glass}: {flagged.size.with_commas()} flagged, {accepted.size.with_commas()} accepted\n{legend}\n"
+}
+
+pub fn render(schedule: Schedule, thickness: Thickness) -> Text {
+  // Each list is under its own title, and nothing else follows the summary.
+  claim result
+    == summary(schedule, thickness)
+      + "\nFlagged\n"
+      + panel_table(schedule.flagged, flagged_columns, thickness)
+      + "\nAccepted\n"
+      + panel_table(schedule.accepted, accepted_columns, thickness)
+
   [
-    "{panels} of {glass}: {flagged.size.with_commas()} flagged, {accepted.size.with_commas()} accepted\n{legend}\n",
-    "Flagged\n" + panel_table(flagged, Column.all, thickness),
-    "Accepted\n" + panel_table(accepted, Column.all.filter(column => column != :over), thickness),
+    summary(schedule, thickness),
+    "Flagged\n" + panel_table(schedule.flagged, flagged_columns, thickness),
+    "Accepted\n" + panel_table(schedule.accepted, accepted_columns, thickness),
   ].join("\n")
 }

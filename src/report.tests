@@ -40,3 +40,9 @@ test "an empty list says so" {
 }
 
 test "zero has no sign" { expect fixed(each(-0.0, -0.0004, 0.0), 3) == "0.000" }
+
+test "a line break in a class's name can't add a row" {
+  class = SizeClass { name: "small\nB7  small", max_edge: none, max_warp: 10 }
+  lines = panel_table([Panel { ..sample_panel("A1", 4), class }], accepted_columns, 8).lines()
+  expect lines.map(line => line.cut(' ').0) == ["panel", "A1"]
+}

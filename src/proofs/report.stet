@@ -1,0 +1,21 @@
+part of report
+
+// How many rows below the headings begin with a cell that reads as this label.
+spec fn times_named(rows: [List<Text>], label: Label) -> Int {
+  rows.count(row => row.size > 0 and labels.parse(row[0]) == label)
+}
+
+// Each panel of the grid has exactly one row in the report's two tables, and no other label has
+// any.
+pub proof fn each_panel_has_one_row(
+  grid: Grid,
+  size_classes: Classes,
+  thickness: Thickness,
+  label: Label,
+) {
+  claim if fitting.fit(grid, size_classes) returns schedule {
+    times_named(table_rows(schedule.flagged, flagged_columns, thickness)[1..], label)
+        + times_named(table_rows(schedule.accepted, accepted_columns, thickness)[1..], label)
+      == if grid.has_panel(label) { 1 } else { 0 }
+  }
+}
