@@ -29,6 +29,23 @@ fn read_text(file: cli.File) -> Text {
 }
 
 fn fit_files(options: Options) -> fitting.Schedule {
+  // The schedule is what `fit` made of the two files that the engineer named.
+  claim before input.read_grid(text) {
+    any read_text(file) returned contents { identical(file, options.grid) and contents == text }
+  }
+
+  claim before input.read_classes(text) {
+    any read_text(file) returned contents { identical(file, options.classes) and contents == text }
+  }
+
+  claim if succeeds {
+    any fitting.fit(grid, size_classes) returned schedule {
+      identical(schedule, result)
+        and (any input.read_grid(_) returned given { identical(given, grid) })
+        and (any input.read_classes(_) returned given { identical(given, size_classes) })
+    }
+  }
+
   grid_text = read_text(options.grid)
   classes_text = read_text(options.classes)
   size_classes = input.read_classes(classes_text) catch e { fail bad_input(options.classes, "{e}") }
@@ -45,6 +62,22 @@ fn report_error(exit_code: u8, message: Str) -> u8 {
 fn main() -> u8 {
   // Nothing is printed until all of the input has been read and fitted.
   claim before io.write_stdout(_) { fit_files returned _ }
+  claim never uses Stdout except [io.write_stdout, cli.read, cli.report]
+
+  // A valid command line is always fitted, and bad input exits with 2.
+  claim after cli.read<Options>(_, _, _, _, _) returned _ { fit_files called }
+  claim before fit_files(fitted) {
+    any cli.read<Options>(_, _, _, _, _) returned given { identical(given, fitted) }
+  }
+
+  claim if fit_files failed _ { result == 2 }
+
+  // The whole report is printed, once, and the exit code says whether it flags a panel.
+  claim if io.write_stdout failed _ { result == 3 }
+  claim io.write_stdout failed _ or every fit_files(fitted) returned schedule {
+    io.printed() == report.render(schedule, fitted.thickness).bytes
+      and result == if schedule.flagged.is_empty() { 0 } else { 1 }
+  }
 
   options = cli.read<Options>("glazefit") catch e { return cli.report(e) }
   schedule = fit_files(options) catch e { return report_error(2, e.message) }
