@@ -1,4 +1,6 @@
 // Measures every panel of a grid, and sorts them into those that can be cold-bent and the rest.
+part proofs/fitting
+
 import ./classes { Classes, SizeClass }
 import ./geometry { Warp, WholeMillimetres, is_longest_edge, is_warp, warp_exceeds }
 import ./grids { Grid }

@@ -21,3 +21,9 @@ proof fn scale_cancels(height: Int, limit: Int, scale: Int) {
 
   prove (height * height > limit * limit * 1_000_000) == (max(height, -height) > limit * 1000)
 }
+
+// A panel has only one longest edge in whole millimetres, so it has only one class.
+pub proof fn one_longest_edge(corners: Corners, a: WholeMillimetres, b: WholeMillimetres) {
+  require is_longest_edge(corners, a), is_longest_edge(corners, b)
+  claim a == b
+}
