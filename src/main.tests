@@ -1,5 +1,8 @@
 // These tests run the real main on a simulated machine.
+import vectors { vec3 }
 import server/scenarios { CommandResult, run_command, start_command, write_file }
+import ./rotations { Angles, JigRotation }
+import ./textbook { V3, jig_length, turn_by_angles, turn_by_jig }
 
 const example_roof: [u8] = embed "../example/roof.csv"
 const example_classes: [u8] = embed "../example/classes.csv"
@@ -75,6 +78,25 @@ type Shift = Int where -40 <= it <= 40
 type Limit = Int where 0 <= it <= 80
 type Side = Int where 2 <= it <= 4
 type ModelPoint = [i128; 3]
+type ModelThickness = Int where 1 <= it <= 25
+
+// The lattice is laid along any two of the building's axes, in either direction, so that the roof
+// may be a wall or upside down.
+type Axis = Int where 0 <= it <= 2
+data Placing { first_axis: Axis, swaps_axes: Bool, mirrors: [Bool; 3] }
+
+fn Placing.place(self, point: ModelPoint) -> ModelPoint {
+  step = if @swaps_axes { 2 } else { 1 }
+  var placed = [i128(0); 3]
+  for i in 0..3 {
+    placed[(@first_axis + i * step) % 3] = if @mirrors[i] { -point[i] } else { point[i] }
+  }
+
+  placed
+}
+
+// `cells` runs up to the limit or the excess. The rest of a row is in floating point.
+data ModelRow { is_flagged: Bool, cells: Text, warp: F64, axes: [V3; 3] }
 
 fn model_offset(a: ModelPoint, b: ModelPoint) -> ModelPoint {
   [b[0] - a[0], b[1] - a[1], b[2] - a[2]]
@@ -85,13 +107,16 @@ fn model_length(a: ModelPoint, b: ModelPoint) -> F64 {
   F64(x * x + y * y + z * z).sqrt()
 }
 
-// Returns whether a panel is flagged, and the cells of its row up to the limit or the excess.
+fn model_direction(x: i128, y: i128, z: i128) -> V3 {
+  vec3(F64(x), F64(y), F64(z)).normalize() else panic("the shifts are too small to close a panel")
+}
+
 fn model_row(
   name: Str,
   around: [ModelPoint; 4],
   small_limit: Limit,
   large_limit: Limit,
-) -> (Bool, Text) {
+) -> ModelRow {
   edge = [0, 1, 2, 3]
     .map(i => model_length(around[i], around[(i + 1) % 4]).round())
     .sorted_by(length => length)[3]
@@ -105,35 +130,60 @@ fn model_row(
   height = (a * x + b * y + c * z) * 1000
   micrometres = (1_000_000).partition_point(n => height * height > (a * a + b * b + c * c) * n * n)
 
-  cells = "{name} {class} {edge} {(F64(micrometres) / 1000.0).to_fixed(3)} {limit}.000"
+  warp = F64(micrometres) / 1000.0
+  var cells = "{name} {class} {edge} {warp.to_fixed(3)} {limit}.000"
   over = micrometres - limit * 1000
-  if over > 0 { (true, "{cells} {(F64(over) / 1000.0).to_fixed(3)}") } else { (false, cells) }
+  if over > 0 { cells.add(" {(F64(over) / 1000.0).to_fixed(3)}") }
+
+  (along, normal) = (model_direction(ux, uy, uz), model_direction(a, b, c))
+  ModelRow { is_flagged: over > 0, cells, warp, axes: [along, normal.cross(along), normal] }
 }
 
-// Returns the first cells of each panel's row in one list of the report.
-fn printed_rows(list: Str, cell_count: Size) -> List<Text> {
-  list.lines()[2..].map(line => line.words().list()[..cell_count].join(" "))
+// Compares every cell of one list of the report with the model's. The tolerances are what rounding
+// to the printed places allows: 0.0005° for each of three angles, and 5e-7 for each part of the
+// jig.
+fn check_list(list: Str, title: Str, model: [ModelRow], thickness: ModelThickness) {
+  lines = list.lines()
+  expect lines[0] == title
+  expect lines.size == model.size + 2
+  for at, row in model {
+    words = lines[at + 2].words().list()
+    expect words[..words.size - 8].join(" ") == row.cells
+
+    numbers = words.last_items(8).map(word => word.to_float() else panic("it's a number"))
+    [warp_ratio, yaw, pitch, roll, w, x, y, z] = numbers else panic("there are eight")
+    expect (warp_ratio - row.warp / F64(thickness)).abs() < 0.005 + 1e-9
+
+    jig = JigRotation { w, x, y, z }
+    expect w >= 0.0 and (jig_length(jig) - 1.0).abs() < 1.1e-6
+    for i, axis in [vec3(1.0, 0.0, 0.0), vec3(0.0, 1.0, 0.0), vec3(0.0, 0.0, 1.0)] {
+      expect (turn_by_angles(Angles { yaw, pitch, roll }, axis) - row.axes[i]).length() < 2.7e-5
+      expect (turn_by_jig(jig, axis) - row.axes[i]).length() < 6e-6
+    }
+  }
 }
 
-test "the two lists match a simple model" (
+test "the report matches a simple model" (
   columns: Side,
   rows: Side,
   shifts: [[[Shift; 3]; 4]; 4],
   small_limit: Limit,
   large_limit: Limit,
+  placing: Placing,
+  thickness: ModelThickness,
 ) with scenarios {
   letters = ["A", "B", "C", "D"]
   var points = [[[i128(0); 3]; 4]; 4], roof = "corner,x,y,z\n"
   for column in 0..columns {
     for row in 0..rows {
-      [dx, dy, z] = shifts[column][row]
-      (x, y) = (column * 1000 + dx, row * 1000 + dy)
+      [dx, dy, dz] = shifts[column][row]
+      [x, y, z] = placing.place([column * 1000 + dx, row * 1000 + dy, dz])
       points[column][row] = [x, y, z]
       roof.add("{letters[column]}{row + 1},{x},{y},{z}\n")
     }
   }
 
-  var flagged = List<Text>(), accepted = List<Text>()
+  var flagged = List<ModelRow>(), accepted = List<ModelRow>()
   for row in 0..rows - 1 {
     for column in 0..columns - 1 {
       around = [
@@ -142,9 +192,8 @@ test "the two lists match a simple model" (
         points[column + 1][row + 1],
         points[column][row + 1],
       ]
-      (is_flagged, cells) =
-        model_row("{letters[column]}{row + 1}", around, small_limit, large_limit)
-      if is_flagged { flagged.push(cells) } else { accepted.push(cells) }
+      panel = model_row("{letters[column]}{row + 1}", around, small_limit, large_limit)
+      if panel.is_flagged { flagged.push(panel) } else { accepted.push(panel) }
     }
   }
 
@@ -154,10 +203,14 @@ test "the two lists match a simple model" (
       "classes.csv",
       "class,max_edge,max_warp\nsmall,1020,{small_limit}\nlarge,,{large_limit}",
     )
-    run = run_command(usual_arguments)
+    run = run_command("roof.csv --classes classes.csv --thickness {thickness}")
     sections = run.stdout.split_text("\n\n").list()
-    expect printed_rows(sections[1], 6) == flagged
-    expect printed_rows(sections[2], 5) == accepted
+    expect sections.size == 3
+    panels = ((columns - 1) * (rows - 1)).with_noun("panel")
+    expect sections[0].lines()[0]
+      == "{panels} of {thickness} mm glass: {flagged.size} flagged, {accepted.size} accepted"
+    check_list(sections[1], "Flagged", flagged, thickness)
+    check_list(sections[2], "Accepted", accepted, thickness)
     expect run.exit_code == if flagged.is_empty() { 0 } else { 1 }
   })
 }

@@ -1,26 +1,7 @@
-// The rotations are applied here by textbook formulas, and not by the library that made them.
-import vectors { Vec3, vec3 }
+import vectors { vec3 }
 import ./geometry { Point }
 import ./samples { point, rectangle }
-
-type V3 = Vec3<F64>
-
-fn turn_pair(a: F64, b: F64, degrees: F64) -> (F64, F64) {
-  angle = degrees.to_radians()
-  (a * angle.cos() - b * angle.sin(), a * angle.sin() + b * angle.cos())
-}
-
-fn Angles.rotate(self, v: V3) -> V3 {
-  (rolled_y, rolled_z) = turn_pair(v.y, v.z, @roll)
-  (z, pitched_x) = turn_pair(rolled_z, v.x, @pitch)
-  (x, y) = turn_pair(pitched_x, rolled_y, @yaw)
-  vec3(x, y, z)
-}
-
-fn JigRotation.rotate(self, v: V3) -> V3 {
-  axis = vec3(@x, @y, @z)
-  v + axis.cross(axis.cross(v) + v * @w) * 2.0
-}
+import ./textbook { V3, jig_length, turn_by_angles, turn_by_jig }
 
 fn toward(from: Point, to: Point) -> V3 {
   offset = vec3(F64(to.x - from.x), F64(to.y - from.y), F64(to.z - from.z))
@@ -31,14 +12,15 @@ fn check_lies_on_its_corners(corners: Corners) {
   Rotation { angles, jig } = of_panel(corners)
   (x, y, z) = (vec3(1.0, 0.0, 0.0), vec3(0.0, 1.0, 0.0), vec3(0.0, 0.0, 1.0))
   for axis in [x, y, z] {
-    expect (angles.rotate(axis) - jig.rotate(axis)).length() < 1e-9
+    expect (turn_by_angles(angles, axis) - turn_by_jig(jig, axis)).length() < 1e-9
   }
 
   to_next_row = toward(corners.origin, corners.next_row)
-  expect (jig.rotate(x) - toward(corners.origin, corners.next_column)).length() < 1e-9
-  expect jig.rotate(z).dot(to_next_row).abs() < 1e-9
-  expect jig.rotate(y).dot(to_next_row) > -1e-9
+  expect (turn_by_jig(jig, x) - toward(corners.origin, corners.next_column)).length() < 1e-9
+  expect turn_by_jig(jig, z).dot(to_next_row).abs() < 1e-9
+  expect turn_by_jig(jig, y).dot(to_next_row) > -1e-9
   expect jig.w >= 0.0
+  expect (jig_length(jig) - 1.0).abs() < 1e-9
 }
 
 fn spanning(next_column: Point, next_row: Point) -> Corners {
