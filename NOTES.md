@@ -22,6 +22,7 @@
 - The jig rotation's w is never negative.
 - A warp counts the same on either side of the plane.
 - A panel's outline isn't checked. One that is concave or crosses itself is measured like any other.
+- A coordinate that's exactly halfway between two millionths of a millimetre is rounded to the even one.
 - A label is read only as it prints, so `a1` and `A01` are refused.
 - A corner that is missing or given twice refuses the grid, and two classes can't share a name.
 - Only the first mistake in the input is reported.

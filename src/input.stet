@@ -1,7 +1,8 @@
 // Reads the engineer's two CSV files. Columns are found by name, and any others are ignored.
 import csv
 import ./classes { Classes, SizeClass }
-import ./geometry { Coordinate, Point, PreciseMillimetres }
+import ./coordinates
+import ./geometry { Coordinate, Point }
 import ./grids { Grid }
 import ./labels { Label }
 
@@ -24,14 +25,8 @@ pub BadRow is Shown {
   }
 }
 
-// CAD programs export more than our six decimal places, so those are rounded and not refused.
-fn parse_coordinate(text: Str) -> Coordinate? {
-  if PreciseMillimetres.read(text) is some(exact) { return Coordinate.of(exact) }
-  Coordinate.of(try PreciseMillimetres.from_float(try text.to_float(), :half_even))
-}
-
 fn coordinate(cell: Str, line: Int) -> Coordinate {
-  parse_coordinate(cell) else fail BadRow { line, mistake: :not_a_coordinate(cell) }
+  coordinates.parse(cell) else fail BadRow { line, mistake: :not_a_coordinate(cell) }
 }
 
 fn table_reader(text: Str) -> csv.Reader {

@@ -19,15 +19,6 @@ test "a spreadsheet's export is read, with its rows and columns in any order" {
   expect read_grid(text).corners_of(label("A1")).fourth == point(1000, 1000, 5)
 }
 
-test "a coordinate is exact to six places, and rounded beyond them" {
-  expect parse_coordinate("999999999999.999999") == 999_999_999_999.999999
-  expect parse_coordinate("1499.9999999999998") == 1500
-  expect parse_coordinate("-0.0000016") == -0.000002
-  expect parse_coordinate("6.123233995736766E-17") == 0
-  expect parse_coordinate(each("", "NaN", "inf", "1,5", "5mm", "1e999", "-1000000000000.000001"))
-    is none
-}
-
 test "a mistake in the grid is explained" {
   expect grid_error(square + "B1,1000,0,0") == "corner B1 is given twice, on line 6"
   expect grid_error(square + "c1,0,0,0") == `"c1" isn't a label such as A1 or AB12, on line 6`

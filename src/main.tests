@@ -37,6 +37,20 @@ test "a roof with no flagged panel exits with 0" with scenarios {
   })
 }
 
+test "a panel far from the origin is flagged for a warp in its last digits" with scenarios {
+  with_example(() => {
+    level = "999999999900"
+    write_file(
+      "roof.csv",
+      "corner,x,y,z\nA1,0,0,{level}\nB1,1000,0,{level}\nA2,0,1000,{level}\nB2,1000,1000,999999999912.5000401",
+    )
+    write_file("classes.csv", "class,max_edge,max_warp\nany,,12.5\n")
+    run = run_command(usual_arguments)
+    expect run.exit_code == 1
+    expect run.stdout.contains("A1     any    1000  12.501  12.500  0.001")
+  })
+}
+
 test "a bad command line is refused" with scenarios {
   with_example(() => {
     expect run_command("roof.csv --classes classes.csv")
