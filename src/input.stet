@@ -35,24 +35,58 @@ fn table_reader(text: Str) -> csv.Reader {
   reader
 }
 
+fn add_corner(edit points: Map<Label, Point>, row: CornerRow, line: Int) {
+  // A row is refused exactly when a cell can't be read, or when its corner was given before.
+  claim succeeds
+    == (labels.parse(row.corner) is some(label)
+      and not (old points).has(label)
+      and coordinates.parse(row.x) is not none
+      and coordinates.parse(row.y) is not none
+      and coordinates.parse(row.z) is not none)
+
+  // The row sets its own corner, and leaves the others alone.
+  claim if succeeds {
+    every label: Label {
+      if labels.parse(row.corner) == label {
+        points.get(label) is some(point)
+          and coordinates.parse(row.x) == point.x
+          and coordinates.parse(row.y) == point.y
+          and coordinates.parse(row.z) == point.z
+      } else {
+        points.get(label) == (old points).get(label)
+      }
+    }
+  }
+
+  label = labels.parse(row.corner) else fail BadRow { line, mistake: :not_a_label(row.corner) }
+  if points.has(label) { fail BadRow { line, mistake: :repeated_corner(label) } }
+  points[label] = Point {
+    x: coordinate(row.x, line),
+    y: coordinate(row.y, line),
+    z: coordinate(row.z, line),
+  }
+}
+
 pub fn read_grid(text: Str) -> Grid {
+  // A row with a mistake is never skipped.
+  claim if succeeds {
+    add_corner never failed and csv.Reader.next never failed and csv.Reader.decode never failed
+  }
+
   var reader = table_reader(text), points = Map<Label, Point>()
   while reader.next() {
-    line = reader.line
     row = reader.decode<CornerRow>(csv.RecordOptions { trim_cells: true })
-    label = labels.parse(row.corner) else fail BadRow { line, mistake: :not_a_label(row.corner) }
-    if points.has(label) { fail BadRow { line, mistake: :repeated_corner(label) } }
-    points[label] = Point {
-      x: coordinate(row.x, line),
-      y: coordinate(row.y, line),
-      z: coordinate(row.z, line),
-    }
+    add_corner(edit points, row, reader.line)
   }
 
   Grid(points)
 }
 
 pub fn read_classes(text: Str) -> Classes {
+  claim if succeeds {
+    csv.Reader.next never failed and csv.Reader.decode never failed
+  }
+
   var reader = table_reader(text), all = List<SizeClass>()
   while reader.next() {
     all.push(reader.decode<SizeClass>(csv.RecordOptions { trim_cells: true }))

@@ -1,3 +1,4 @@
+import random
 import ./samples { label, point }
 
 const square = "corner,x,y,z\nA1,0,0,0\nB1,1000,0,0\nA2,0,1000,0\nB2,1000,1000,5\n"
@@ -19,6 +20,30 @@ test "a spreadsheet's export is read, with its rows and columns in any order" {
   expect read_grid(text).corners_of(label("A1")).fourth == point(1000, 1000, 5)
 }
 
+test "any grid reads back, whatever the order of its lines and columns" (
+  given: [[Point; 3]; 2],
+  seed: u64,
+) {
+  var rng = random.new(seed)
+  var order = [0, 1, 2, 3]
+  var lines = List<Text>()
+  var points = Map<Label, Point>()
+  rng.shuffle(edit order)
+  for row in 0..2 {
+    for column in 0..3 {
+      name = "{["A", "B", "C"][column]}{row + 1}"
+      Point { x, y, z } = given[row][column]
+      points[Label { column: column + 1, row: row + 1 }] = given[row][column]
+      cells = [name, x.text(), y.text(), z.text()]
+      lines.push(order.map(at => cells[at]).join(","))
+    }
+  }
+
+  rng.shuffle(edit lines)
+  header = order.map(at => ["corner", "x", "y", "z"][at]).join(",")
+  expect read_grid("{header}\n{lines.join("\n")}").points == points
+}
+
 test "a mistake in the grid is explained" {
   expect grid_error(square + "B1,1000,0,0") == "corner B1 is given twice, on line 6"
   expect grid_error(square + "c1,0,0,0") == `"c1" isn't a label such as A1 or AB12, on line 6`
@@ -28,6 +53,8 @@ test "a mistake in the grid is explained" {
   expect grid_error(square + "C1,0,0,0,5")
     == "a row has a different number of cells than the header, on line 6"
   expect grid_error("corner,x,y\nA1,0,0") == "z: there's no column with this name, on line 2"
+  expect grid_error("corner,x,y,z,Z\nA1,0,0,0,9") == "two columns have the same name, on line 1"
+  expect grid_error(square + "\"A3,0,2000,0\nB3,1000,2000,0") == "a quote isn't closed, on line 6"
   expect grid_error("") == "a grid needs at least two columns and two rows of corners"
 }
 
