@@ -64,6 +64,8 @@ fn scale_down(digits: [u8], places: Int) -> Int? {
 }
 
 pub fn parse(text: Str) -> Coordinate? {
+  claim never panics
+
   // It's the nearest nanometre to what's written, and a number is refused only if it's out of
   // range.
   claim if decimal.split(text) is some(written) {

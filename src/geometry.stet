@@ -95,6 +95,7 @@ fn nearest_millimetre(square_nanometres: i128) -> WholeMillimetres {
 }
 
 pub fn Corners.longest_edge(self) -> WholeMillimetres {
+  claim never panics
   claim is_longest_edge(self, result)
 
   nearest_millimetre(

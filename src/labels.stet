@@ -79,6 +79,7 @@ fn parse_row(digits: [u8]) -> Ordinal? {
 
 // Accepts only the spelling that a label prints as, so a1 and A01 are refused.
 pub fn parse(text: Str) -> Label? {
+  claim never panics
   claim if result is some(label) { label.text() == text }
 
   bytes = text.bytes
