@@ -204,5 +204,12 @@ pub fn Corners.warp(self) -> Warp {
   prove volume.value() == dot(between(@origin, @fourth), normal_of(self))
   prove area_squared.value() == dot(normal_of(self), normal_of(self))
 
+  // Rounding up keeps the comparison with every limit exact.
+  prove every limit: Warp {
+    (micrometres > limit.units) == warp_exceeds(self, limit.units)
+  } by {
+    rounded_warp_decides(self, micrometres, limit.units)
+  }
+
   Millimetres.units(micrometres)
 }
