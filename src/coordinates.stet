@@ -53,6 +53,8 @@ fn scale_down(digits: [u8], places: Int) -> Int? {
   }
 
   point = digits.size - places
+
+  // The number is its whole part, then the first digit that's dropped, and then the rest.
   proof value_splits(digits, point)
   proof value_splits(digits[point..], 1)
   proof value_is_bounded(digits[point + 1..])

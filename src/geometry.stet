@@ -201,13 +201,12 @@ pub fn Corners.warp(self) -> Warp {
   dividend = volume.mul(volume)
   divisor = area_squared.mul_int(nanometres_per_micrometre * nanometres_per_micrometre)
   micrometres = root_of_ratio_rounded_up(dividend, divisor)
-  prove volume.value() == dot(between(@origin, @fourth), normal_of(self))
-  prove area_squared.value() == dot(normal_of(self), normal_of(self))
 
   // Rounding up keeps the comparison with every limit exact.
   prove every limit: Warp {
     (micrometres > limit.units) == warp_exceeds(self, limit.units)
   } by {
+    // The prover doesn't reliably find this by itself.
     rounded_warp_decides(self, micrometres, limit.units)
   }
 

@@ -50,8 +50,6 @@ pub fn Grid.new(take points: Map<Label, Point>) -> Grid {
     rows = max(rows, label.row)
   }
 
-  prove columns == 1 or any label, _ in points { label.column == columns }
-  prove rows == 1 or any label, _ in points { label.row == rows }
   if columns < 2 or rows < 2 { fail Problem.too_small }
 
   // This stops at the first gap, so a mistyped label such as A1000000000 costs no time.

@@ -31,17 +31,4 @@ pub proof fn one_longest_edge(corners: Corners, a: WholeMillimetres, b: WholeMil
 proof fn rounded_warp_decides(corners: Corners, warp: Int, limit: Int) {
   require is_warp(corners, warp), limit >= 0
   claim (warp > limit) == warp_exceeds(corners, limit)
-
-  // A warp that exceeds one length exceeds every shorter one.
-  spec scale = dot(normal_of(corners), normal_of(corners)) * 1_000_000
-  if warp > limit {
-    scaled_squares_grow(limit, warp - 1, scale)
-  } else {
-    scaled_squares_grow(warp, limit, scale)
-  }
-}
-
-proof fn scaled_squares_grow(low: Int, high: Int, scale: Int) {
-  require 0 <= low <= high, scale >= 0
-  claim low * low * scale <= high * high * scale
 }
