@@ -25,6 +25,10 @@ fn bad_input(file: cli.File, reason: Str) -> BadInput {
 }
 
 fn read_text(file: cli.File) -> Text {
+  claim if succeeds {
+    any io.read_text(path, _) returned contents { path == file.path() and contents == result }
+  }
+
   io.read_text(file.path()) catch e { fail BadInput { message: "{e.unquoted()}" } }
 }
 
@@ -46,6 +50,13 @@ fn fit_files(options: Options) -> fitting.Schedule {
     }
   }
 
+  claim if fails {
+    read_text failed _
+      or input.read_classes failed _
+      or input.read_grid failed _
+      or fitting.fit failed _
+  }
+
   grid_text = read_text(options.grid)
   classes_text = read_text(options.classes)
   size_classes = input.read_classes(classes_text) catch e { fail bad_input(options.classes, "{e}") }
@@ -65,6 +76,7 @@ fn main() -> u8 {
   claim never uses Stdout except [io.write_stdout, cli.read, cli.report]
 
   // A valid command line is always fitted, and bad input exits with 2.
+  claim cli.read<Options>(_, _, _, _, _) called
   claim after cli.read<Options>(_, _, _, _, _) returned _ { fit_files called }
   claim before fit_files(fitted) {
     any cli.read<Options>(_, _, _, _, _) returned given { identical(given, fitted) }
