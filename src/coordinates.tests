@@ -15,6 +15,8 @@ test "digits that a float would lose still count" {
 test parse {
   "0.0000005"               => 0
   "0.0000015"               => 0.000002
+  "6e-7"                    => 0.000001
+  "6e-8"                    => 0
   "-0.0000025"              => -0.000002
   "9.9999995"               => 10
   "-1000000000000.0000005"  => -1_000_000_000_000
