@@ -26,7 +26,7 @@ B1     small   1210   7.702  12.000    0.96  0.000   -6.843  6.041  0.996831  0.
 C1     medium  1801  11.721  20.000    1.47  0.000    1.718  6.449  0.998305  0.056241   0.014971  -0.000843
 ```
 
-It exits with 0 if no panel is flagged, 1 if any is, 2 for bad input and 3 if the report couldn't be written. A million panels take about 3 seconds and 600 MB.
+It exits with 0 if no panel is flagged, 1 if any is, 2 for bad input and 3 if the report couldn't be written. A million panels take about 3 seconds and 600 to 800 MB.
 
 ## Input
 All lengths are in millimetres.
@@ -50,13 +50,30 @@ Panel A1 has the corners A1, B1, A2 and B2. Its plane goes through the first thr
 The panel's x axis runs from A1 to B1, its y axis is in the plane on A2's side, and its z axis is x × y. The angles and the jig rotation both take the building's axes to these.
 
 ## What's proved
-These hold for every grid and table of classes, once they've been read:
-- A panel is flagged if and only if its exact warp exceeds the limit of its class, and that is the class of its longest edge. Looking up a panel's four corners in the grid is only tested.
-- Each panel is in exactly one of the two lists, once, and nothing else is in them. Fitting gives up only if a panel's first three corners are on one line.
-- Every whole length falls in exactly one class.
+These hold for all input, in every run that doesn't crash.
+
+**Reading**
+- A coordinate is what its digits say, to the nearest 0.000001 mm, and a number is refused only if that is out of range. Splitting the text into a sign, digits and an exponent is only tested.
+- Each line of the grid that's read sets its own corner and no other, or the file is refused. Splitting the files into lines and cells, reading them to the end, and reading the cells of a size class are only tested.
+- Any full rectangle of corners with at least one panel makes a grid, and nothing else does. Size classes are accepted exactly when they rise, the last has no upper end and no two share a name.
 - Parsing a label and printing it gives back the same text, and every printed label parses back to itself.
+
+**Fitting,** from the coordinates as they were read
+- A panel is measured at its own four corners, and neighbours share the corners of their common edge.
+- Every whole length falls in exactly one class.
+- A panel is flagged if and only if its exact warp exceeds the limit of its class, and that is the class of its longest edge.
+- Its warp, and how far over a flagged panel is, are the exact lengths rounded up to 0.001 mm.
+- Its rotation is the one that was worked out from its own corners. That the working is right is only tested.
+- Fitting gives up only if a panel's first three corners are on one line, and it names such a panel.
+
+**The report**
+- Each panel has exactly one row, in the table for its verdict, and there are no other rows below the headings.
+- The label, class, edge, warp, limit and excess in a row read back as that panel's, each under its own heading. The angles and the jig rotation are that panel's too, though rounding them is only tested. These proofs stop at a table's cells: lining those up as text is left to a library, and is only tested.
+- Given a valid command line, the command prints the report for the two files that were named, once, and nothing else on standard output. It then exits with 1 if a panel is flagged and 0 if none is, or with 3 if the write failed. If a file is refused, it prints no report and exits with 2.
 
 ## What's only tested
 - The angles and the jig rotation, which use floating point. Tests check that they agree, and that they lay the panel on its three corners.
-- Reading the files, and printing the lists as a report. The two lists are compared with a simple model's on generated roofs, and with awk's on a roof of 150,000 panels.
-- That the program doesn't crash. Overflow is checked at run time, so it would stop the program and not give a wrong answer.
+- The parts of reading that are named above. Generated grids, and generated spellings of a number, have to read back as they were written.
+- The report as text, including its summary, which columns it has, the `warp/t` column and the order of the rows. On generated roofs and walls, every cell is compared with a simple model's, and each printed rotation has to give its own panel's axes. The two lists are also compared with awk's on a roof of 150,000 panels.
+- The command line, and the wording of the messages.
+- That the program doesn't crash. That's proved only of a few parts, such as reading a label or a coordinate. Overflow is checked at run time, so it would stop the program and not give a wrong answer.
