@@ -54,7 +54,7 @@ These hold for all input, in every run that doesn't crash.
 
 **Reading**
 - A coordinate is what its digits say, to the nearest 0.000001 mm, and a number is refused only if that is out of range. Splitting the text into a sign, digits and an exponent is only tested.
-- Each line of the grid that's read sets its own corner and no other, or the file is refused. Splitting the files into lines and cells, reading them to the end, and reading the cells of a size class are only tested.
+- Adding a line to the grid sets its own corner and no other, or else refuses the file. Splitting the files into lines and cells, passing every line on to the grid, and reading the cells of a size class are only tested.
 - Any full rectangle of corners with at least one panel makes a grid, and nothing else does. Size classes are accepted exactly when they rise, the last has no upper end and no two share a name.
 - Parsing a label and printing it gives back the same text, and every printed label parses back to itself.
 
