@@ -79,6 +79,26 @@ test "a mistake names its file, and gives no report" with scenarios {
   })
 }
 
+test "ditto marks in a note can't hide a size class" with scenarios {
+  with_example(() => {
+    // The panel is medium and 5 mm over its limit, but it would pass as large.
+    write_file("roof.csv", "corner,x,y,z\nA1,0,0,0\nB1,2000,0,0\nA2,0,2000,0\nB2,2000,2000,25\n")
+    write_file(
+      "classes.csv",
+      """
+        class,max_edge,max_warp,glass
+        tiny,500,4,toughened
+        small,1500,12,"
+        medium,2500,20,"
+        large,,30,laminated
+        """,
+    )
+    expect run_command(usual_arguments) == refusal(
+      "classes.csv: a quote on line 3 runs on into what looks like another row (is it a ditto mark?)"
+    )
+  })
+}
+
 test "a reader that goes away is reported as lost output" with scenarios {
   with_example(() => {
     process = start_command(usual_arguments)
