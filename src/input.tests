@@ -58,6 +58,56 @@ test "a mistake in the grid is explained" {
   expect grid_error("") == "a grid needs at least two columns and two rows of corners"
 }
 
+// What people type in a column of notes.
+table Note     | typed: Str      | is_valid_csv: Bool {
+  empty        | ""              | true
+  plain        | "ridge"         | true
+  quoted       | `"6"", or so"`  | true
+  two_lines    | "\"see\nS-12\"" | true
+  ditto        | `"`             | false
+  inches       | `6"`            | false
+  never_closed | `"toughened`    | false
+}
+
+type NoteColumn = Int where 0 <= it <= 3
+
+fn with_notes(lines: [Str], notes: [Note], column: NoteColumn) -> Text {
+  var text = ""
+  for at, line in lines {
+    var cells = line.split(',').list()
+    cells.insert(column, notes[at].typed)
+    text.add("{cells.join(",")}\n")
+  }
+
+  text
+}
+
+test "whatever its notes say, a grid is read whole or refused" (
+  notes: [Note; 7],
+  column: NoteColumn,
+) {
+  plain = square + "A3,0,2000,0\nB3,1000,2000,90\n"
+  grid = read_grid(with_notes(plain.lines(), notes, column)) catch _ {
+    expect notes.any(note => not note.is_valid_csv)
+    return
+  }
+
+  expect grid.points == read_grid(plain).points
+}
+
+test "whatever their notes say, the classes are all read or refused" (
+  notes: [Note; 4],
+  column: NoteColumn,
+) {
+  plain = class_header + "S,1500,12\nM,2500,20\nL,,30\n"
+  size_classes = read_classes(with_notes(plain.lines(), notes, column)) catch _ {
+    expect notes.any(note => not note.is_valid_csv)
+    return
+  }
+
+  expect size_classes.all == read_classes(plain).all
+}
+
 test "classes are read in order" {
   expect read_classes(class_header + "small, 1500, 7.5\nlarge, , 0\n").all == [
     SizeClass { name: "small", max_edge: 1500, max_warp: 7.5 },
