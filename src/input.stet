@@ -1,10 +1,11 @@
-// Reads the engineer's two CSV files. Columns are found by name, and any others are ignored.
+// Reads the engineer's two CSV files.
 import csv
 import ./classes { Classes, SizeClass }
 import ./coordinates
 import ./geometry { Coordinate, Point }
 import ./grids { Grid }
 import ./labels { Label }
+import ./sheets { Sheet }
 
 data CornerRow { corner: Text, x: Text, y: Text, z: Text }
 CornerRow is csv.Csv
@@ -27,12 +28,6 @@ pub BadRow is Shown {
 
 fn coordinate(cell: Str, line: Int) -> Coordinate {
   coordinates.parse(cell) else fail BadRow { line, mistake: :not_a_coordinate(cell) }
-}
-
-fn table_reader(text: Str) -> csv.Reader {
-  var reader = csv.named_reader(text, ',')
-  reader.rename_columns(name => name.trim().lower_ascii())
-  reader
 }
 
 fn add_corner(edit points: Map<Label, Point>, row: CornerRow, line: Int) {
@@ -70,27 +65,21 @@ fn add_corner(edit points: Map<Label, Point>, row: CornerRow, line: Int) {
 pub fn read_grid(text: Str) -> Grid {
   // A row with a mistake is never skipped.
   claim if succeeds {
-    add_corner never failed and csv.Reader.next never failed and csv.Reader.decode never failed
+    add_corner never failed and Sheet.next never failed and csv.Reader.decode never failed
   }
 
-  var reader = table_reader(text), points = Map<Label, Point>()
-  while reader.next() {
-    row = reader.decode<CornerRow>(csv.RecordOptions { trim_cells: true })
-    add_corner(edit points, row, reader.line)
+  var sheet = Sheet(text), points = Map<Label, Point>()
+  while sheet.next() {
+    add_corner(edit points, sheet.decode<CornerRow>(), sheet.line())
   }
 
   Grid(points)
 }
 
 pub fn read_classes(text: Str) -> Classes {
-  claim if succeeds {
-    csv.Reader.next never failed and csv.Reader.decode never failed
-  }
+  claim if succeeds { Sheet.next never failed and csv.Reader.decode never failed }
 
-  var reader = table_reader(text), all = List<SizeClass>()
-  while reader.next() {
-    all.push(reader.decode<SizeClass>(csv.RecordOptions { trim_cells: true }))
-  }
-
+  var sheet = Sheet(text), all = List<SizeClass>()
+  while sheet.next() { all.push(sheet.decode<SizeClass>()) }
   Classes(all)
 }
