@@ -115,6 +115,11 @@ test "classes are read in order" {
   ]
 }
 
+test "two columns that are ignored may have the same heading" {
+  expect read_classes("class,max_edge,unit,max_warp,unit\nany,,mm,12,mm\n").all
+    == [SizeClass { name: "any", max_edge: none, max_warp: 12 }]
+}
+
 test "a mistake in the classes is explained" {
   expect classes_error(class_header) == "there are no size classes"
   expect classes_error(class_header + "M,2500,20\nS,1500,12\nL,,30")
