@@ -3,6 +3,7 @@ import ./samples { label, point }
 
 const square = "corner,x,y,z\nA1,0,0,0\nB1,1000,0,0\nA2,0,1000,0\nB2,1000,1000,5\n"
 const class_header = "class,max_edge,max_warp\n"
+const three_classes = "class,max_edge,max_warp\nS,1500,12\nM,2500,20\nL,,30\n"
 
 fn grid_error(text: Str) -> Text {
   _ = read_grid(text) catch e { return "{e}" }
@@ -99,13 +100,58 @@ test "whatever their notes say, the classes are all read or refused" (
   notes: [Note; 4],
   column: NoteColumn,
 ) {
-  plain = class_header + "S,1500,12\nM,2500,20\nL,,30\n"
-  size_classes = read_classes(with_notes(plain.lines(), notes, column)) catch _ {
+  size_classes = read_classes(with_notes(three_classes.lines(), notes, column)) catch _ {
     expect notes.any(note => not note.is_valid_csv)
     return
   }
 
-  expect size_classes.all == read_classes(plain).all
+  expect size_classes.all == read_classes(three_classes).all
+}
+
+table Heading | typed: Str {
+  blank       | ""
+  space       | " "
+  note        | "note"
+  capitals    | " NOTE"
+  unit        | "unit"
+  x           | "x"
+  capital_x   | "X "
+  max_warp    | "Max_Warp"
+}
+
+type ExtraColumns = List<(Heading, NoteColumn)> where it.size <= 4
+
+fn with_columns(plain: Str, extras: ExtraColumns) -> Text {
+  var text = ""
+  for at, line in plain.lines() {
+    var cells = line.split(',').list()
+    for (heading, column) in extras {
+      cells.insert(column, if at == 0 { heading.typed } else { "7" })
+    }
+
+    text.add("{cells.join(",")}\n")
+  }
+
+  text
+}
+
+test "extra columns change nothing, unless one repeats a heading that's read" (
+  extras: ExtraColumns,
+) {
+  ambiguous = "two columns have the same name, on line 1"
+  grid = with_columns(square, extras)
+  if extras.any(((heading, _)) => heading is :x | :capital_x) {
+    expect grid_error(grid) == ambiguous
+  } else {
+    expect read_grid(grid).points == read_grid(square).points
+  }
+
+  size_classes = with_columns(three_classes, extras)
+  if extras.any(((heading, _)) => heading is :max_warp) {
+    expect classes_error(size_classes) == ambiguous
+  } else {
+    expect read_classes(size_classes).all == read_classes(three_classes).all
+  }
 }
 
 test "classes are read in order" {
