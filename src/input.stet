@@ -65,10 +65,10 @@ fn add_corner(edit points: Map<Label, Point>, row: CornerRow, line: Int) {
 pub fn read_grid(text: Str) -> Grid {
   // A row with a mistake is never skipped.
   claim if succeeds {
-    add_corner never failed and Sheet.next never failed and csv.Reader.decode never failed
+    add_corner never failed and Sheet.next never failed and csv.LineReader.decode never failed
   }
 
-  var sheet = Sheet(text), points = Map<Label, Point>()
+  var sheet = Sheet(text, csv.column_names<CornerRow>()), points = Map<Label, Point>()
   while sheet.next() {
     add_corner(edit points, sheet.decode<CornerRow>(), sheet.line())
   }
@@ -77,9 +77,11 @@ pub fn read_grid(text: Str) -> Grid {
 }
 
 pub fn read_classes(text: Str) -> Classes {
-  claim if succeeds { Sheet.next never failed and csv.Reader.decode never failed }
+  claim if succeeds {
+    Sheet.next never failed and csv.LineReader.decode never failed
+  }
 
-  var sheet = Sheet(text), all = List<SizeClass>()
+  var sheet = Sheet(text, csv.column_names<SizeClass>()), all = List<SizeClass>()
   while sheet.next() { all.push(sheet.decode<SizeClass>()) }
   Classes(all)
 }

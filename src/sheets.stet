@@ -1,8 +1,10 @@
 // Splits a CSV file that a person keeps into rows. Columns are found by name, and any others are
 // ignored.
 import csv
+import system
 
-pub type Sheet { reader: csv.Reader }
+// `rest` is the text that the reader hasn't been given yet.
+pub type Sheet { reader: csv.LineReader, rest: Str }
 
 pub data RunOnQuote { line: Int }
 
@@ -20,21 +22,60 @@ fn refuse_run_on(row: [Text], line: Int) {
   if full_lines > 1 { fail RunOnQuote { line } }
 }
 
-pub fn Sheet.new(text: Str) -> Sheet {
-  var reader = csv.named_reader(text, ',')
+// Reads the headings. `columns` are the ones that the caller needs, and only those can't repeat.
+pub fn Sheet.new(text: Str, columns: [Text]) -> Sheet {
+  options = csv.Options {
+    header_rules: csv.HeaderRules { duplicate_names: :first },
+    max_row_bytes: system.no_limit,
+  }
+
+  var reader = csv.named_line_reader_with(options), rest = text
+  while reader.names.is_empty() and not rest.is_empty() {
+    _ = add_line(edit reader, next_line(edit rest).lower_ascii())
+  }
+
   refuse_run_on(reader.names, reader.line)
-  reader.rename_columns(name => name.trim().lower_ascii())
-  Sheet { reader }
+  if columns.any(column => reader.names.count(name => name.trim() == column) > 1) {
+    fail csv.ParseError { line: reader.line, kind: :duplicate_column }
+  }
+
+  Sheet { reader, rest }
+}
+
+// Removes the first line from the text, and returns it with its ending.
+fn next_line(edit text: Str) -> Str {
+  line = text[..min(text.find_or_end('\n') + 1, text.size)]
+  text = text[line.size..]
+  line
+}
+
+// Returns whether the line completed a row.
+fn add_line(edit reader: csv.LineReader, line: Str) -> Bool {
+  match reader.add_line(line) {
+    :row => true
+    :need_input => false
+    :invalid(kind) => fail csv.ParseError { line: reader.error_line(), kind }
+  }
 }
 
 // Moves to the next row, or returns false if there's none.
 pub fn Sheet.next(edit self) -> Bool {
   // A row with a mistake is never skipped.
-  claim if succeeds { csv.Reader.next never failed and refuse_run_on never failed }
+  claim if succeeds {
+    csv.LineReader.add_line never returned :invalid(_)
+      and csv.LineReader.end never returned :invalid(_)
+      and refuse_run_on never failed
+  }
 
-  if not @reader.next() { return false }
-  refuse_run_on(@reader.row, @reader.line)
-  true
+  while not @rest.is_empty() {
+    if add_line(edit @reader, next_line(edit @rest)) {
+      refuse_run_on(@reader.row, @reader.line)
+      return true
+    }
+  }
+
+  if @reader.end() is :invalid(kind) { fail csv.ParseError { line: @reader.error_line(), kind } }
+  false
 }
 
 // The line on which the current row starts.
