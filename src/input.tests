@@ -161,6 +161,12 @@ test "classes are read in order" {
   ]
 }
 
+test "spaces around a cell in quotes don't matter" {
+  expect read_classes(`"class", "max_edge", "max_warp"` + "\n\t\"any, toughened\" , , \"12\" ").all
+    == [SizeClass { name: "any, toughened", max_edge: none, max_warp: 12 }]
+  expect read_grid(square.replace("B2,1000", ` "B2" , "1000"`)).points == read_grid(square).points
+}
+
 test "two columns that are ignored may have the same heading" {
   expect read_classes("class,max_edge,unit,max_warp,unit\nany,,mm,12,mm\n").all
     == [SizeClass { name: "any", max_edge: none, max_warp: 12 }]
