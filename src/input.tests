@@ -66,6 +66,7 @@ table Note     | typed: Str      | is_valid_csv: Bool {
   quoted       | `"6"", or so"`  | true
   two_lines    | "\"see\nS-12\"" | true
   ditto        | `"`             | false
+  spaced_ditto | ` " `           | false
   inches       | `6"`            | false
   never_closed | `"toughened`    | false
 }

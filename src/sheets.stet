@@ -25,6 +25,7 @@ fn refuse_run_on(row: [Text], line: Int) {
 // Reads the headings. `columns` are the ones that the caller needs, and only those can't repeat.
 pub fn Sheet.new(text: Str, columns: [Text]) -> Sheet {
   options = csv.Options {
+    leniency: csv.Leniency { trim_around_quotes: true },
     header_rules: csv.HeaderRules { duplicate_names: :first },
     max_row_bytes: system.no_limit,
   }
