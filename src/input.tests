@@ -168,6 +168,12 @@ test "spaces around a cell in quotes don't matter" {
   expect read_grid(square.replace("B2,1000", ` "B2" , "1000"`)).points == read_grid(square).points
 }
 
+test "a spreadsheet's blank row is skipped, and still counts as a line" {
+  expect read_grid(square + ",,,\n").points == read_grid(square).points
+  expect read_classes(three_classes + ",,\n").all == read_classes(three_classes).all
+  expect grid_error(",,,\n{square},,,\n,0,0,0") == `"" isn't a label such as A1 or AB12, on line 8`
+}
+
 test "two columns that are ignored may have the same heading" {
   expect read_classes("class,max_edge,unit,max_warp,unit\nany,,mm,12,mm\n").all
     == [SizeClass { name: "any", max_edge: none, max_warp: 12 }]
