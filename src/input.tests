@@ -155,6 +155,31 @@ test "extra columns change nothing, unless one repeats a heading that's read" (
   }
 }
 
+table BlankRow | typed: Str {
+  empty        | ""
+  spaces       | " \t"
+  two_commas   | ",,"
+  three_commas | ",,,"
+  padded       | " , , , , "
+  quoted       | `"","","",""`
+}
+
+type LineNumber = Int where 0 <= it <= 8
+
+fn with_blank_rows(plain: Str, blanks: [(BlankRow, LineNumber)], ending: Str) -> Text {
+  var lines = plain.lines()
+  for (blank, at) in blanks { lines.insert(min(at, lines.size), blank.typed) }
+  lines.join(ending)
+}
+
+test "blank rows change nothing, wherever they are" (blanks: List<(BlankRow, LineNumber)>) {
+  (mark, ending) = each(("", "\n"), ("\u{feff}", "\r\n"))
+  expect read_grid(mark + with_blank_rows(square, blanks, ending)).points
+    == read_grid(square).points
+  expect read_classes(mark + with_blank_rows(three_classes, blanks, ending)).all
+    == read_classes(three_classes).all
+}
+
 test "classes are read in order" {
   expect read_classes(class_header + "small, 1500, 7.5\nlarge, , 0\n").all == [
     SizeClass { name: "small", max_edge: 1500, max_warp: 7.5 },
