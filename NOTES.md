@@ -27,5 +27,6 @@
 - A corner that is missing or given twice refuses the grid, and two classes can't share a name.
 - Only the first mistake in the input is reported.
 - In both files, a heading's case and the spaces around a cell don't matter, and other columns are ignored. Only a heading that's read can't be given twice.
+- A row with nothing in any cell, such as `,,,`, is skipped.
 - A cell in quotes may have several lines. But if two lines of one row each have enough commas to be a row, the file is refused, since a ditto mark or a stray quote would otherwise hide a corner or a class.
 - Each list in the report goes row by row, and a list with no panels says `none`.

@@ -199,6 +199,10 @@ test "a spreadsheet's blank row is skipped, and still counts as a line" {
   expect grid_error(",,,\n{square},,,\n,0,0,0") == `"" isn't a label such as A1 or AB12, on line 8`
 }
 
+test "a line inside a quoted cell is never taken for a blank row" {
+  expect read_classes(class_header + "\"S\n,\nM\",,12").all[0].name == "S\n,\nM"
+}
+
 test "two columns that are ignored may have the same heading" {
   expect read_classes("class,max_edge,unit,max_warp,unit\nany,,mm,12,mm\n").all
     == [SizeClass { name: "any", max_edge: none, max_warp: 12 }]

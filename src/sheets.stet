@@ -3,6 +3,8 @@
 import csv
 import system
 
+const byte_order_mark = "\u{feff}"
+
 // `rest` is the text that the reader hasn't been given yet.
 pub type Sheet { reader: csv.LineReader, rest: Str }
 
@@ -30,7 +32,7 @@ pub fn Sheet.new(text: Str, columns: [Text]) -> Sheet {
     max_row_bytes: system.no_limit,
   }
 
-  var reader = csv.named_line_reader_with(options), rest = text
+  var reader = csv.named_line_reader_with(options), rest = text.trim_prefix(byte_order_mark)
   while reader.names.is_empty() and not rest.is_empty() {
     _ = add_line(edit reader, next_line(edit rest).lower_ascii())
   }
@@ -50,9 +52,14 @@ fn next_line(edit text: Str) -> Str {
   line
 }
 
+// A spreadsheet saves a blank row as `,,,`, or as `"","","",""` if it quotes every cell.
+fn is_blank_row(line: Str) -> Bool { line.split(',').all(cell => cell.trim() is "" | `""`) }
+
 // Returns whether the line completed a row.
 fn add_line(edit reader: csv.LineReader, line: Str) -> Bool {
-  match reader.add_line(line) {
+  // The reader skips an empty line, but still counts it.
+  is_skipped = not reader.is_mid_row() and is_blank_row(line)
+  match reader.add_line(if is_skipped { "\n" } else { line }) {
     :row => true
     :need_input => false
     :invalid(kind) => fail csv.ParseError { line: reader.error_line(), kind }
