@@ -3,13 +3,15 @@
 ## Open questions about the spec
 1. **What is the thickness for?** The spec lets only the size class's limit decide a flag, so the thickness changes no verdict. The engineer has to supply limits that suit that glass. The report states the thickness, and gives each warp as a multiple of it.
 2. **Which rotation does the jig use?** We give a unit quaternion, as w, x, y, z. Check that against the real jig.
-3. **Which corner is the fourth?** We take the one diagonally opposite the corner that names the panel, and put the plane through the other three. On a panel that is far from a parallelogram, another corner would give another warp.
+3. **Which corner is the fourth?** We take the one diagonally opposite the corner that names the panel, and put the plane through the other three. On a panel that is far from a parallelogram, another corner would give another warp, so the numbering can decide a verdict. A trapezoid with sides of 1400 and 700 mm has a warp of 10 mm, or of 20 mm if the grid is numbered from the other end. The cautious choice would be the worst of the four corners.
 4. **In what unit is the allowed twist?** It is compared with the warp, so we take it as millimetres at the fourth corner.
 5. **How does an edge become whole millimetres?** We round to the nearest, and a half goes up, so that noise in a CAD export doesn't move a 1500 mm edge into another class.
-6. **What of a panel whose three corners are on one line?** It has no plane and no warp, so it belongs in neither list. We refuse the whole grid, and name the panel.
+6. **What of a panel whose three corners are on one line?** It has no plane and no warp, so it belongs in neither list. We refuse the whole grid, and name the panel. So a dome whose first row of corners is all at its crown is refused, though it's read if the crown is the last row. Corners that miss a line only by rounding aren't refused, and their plane is arbitrary: one such flat panel was flagged with a warp of 1000 mm. Should there be a tolerance, or another plane for a triangle?
+7. **Should a panel that crosses itself refuse the grid?** We don't check outlines, so two swapped labels go unnoticed, and diagonals are measured as edges. With the example's classes, a 1200 mm square with a warp of 15 mm is flagged as small. Swap its labels A2 and B2, and it's accepted as medium. A check would catch that, but might refuse a sharply folded panel that was meant.
+8. **Should the engineer state the grid's size, or a smallest edge?** We take the grid as it comes. A file that has lost its whole last row or column reads as a smaller roof, and one that's cut inside its last number reads as another point. A grid in metres reads as panels of about 1 mm, which all pass. Only the report's count of panels and its lengths show any of these.
 
 ## Rules that must always hold
-1. A panel is flagged if and only if its warp exceeds the limit of its size class. No rounding lets a panel through, or flags one that is exactly at its limit.
+1. A panel is flagged if and only if its warp exceeds the limit of its size class. Once the coordinates have been read to six places, no rounding lets a panel through, or flags one that is exactly at its limit.
 2. Every panel of the grid is in the report exactly once, as accepted or as flagged.
 3. Every length in whole millimetres falls in exactly one size class, and a panel's class is that of its longest edge.
 4. A label that is read prints back as the same text, and no two panels share a label.
@@ -25,6 +27,7 @@
 - A coordinate that's exactly halfway between two millionths of a millimetre is rounded to the even one.
 - A label is read only as it prints, so `a1` and `A01` are refused.
 - A corner that is missing or given twice refuses the grid, and two classes can't share a name.
+- An option that's given twice takes its last value.
 - Only the first mistake in the input is reported.
 - In both files, a heading's case and the spaces around a cell don't matter, and other columns are ignored. Only a heading that's read can't be given twice.
 - A row with nothing in any cell, such as `,,,`, is skipped.
