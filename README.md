@@ -29,7 +29,7 @@ C1     medium  1801  11.721  20.000    1.47  0.000    1.718  6.449  0.998305  0.
 It exits with 0 if no panel is flagged, 1 if any is, 2 for bad input and 3 if the report couldn't be written. A million panels take about 3 seconds and 600 to 800 MB.
 
 ## Input
-All lengths are in millimetres.
+All lengths are in millimetres. Both files are UTF-8, with commas between their cells.
 
 **The grid** is a CSV file with the columns `corner,x,y,z`, and a line for each corner, in any order. Corners are labelled like a spreadsheet's cells (A1, B1, …, Z1, AA1), and must fill a rectangle that starts at A1. Coordinates can be up to ±10¹², and are rounded to six decimal places as they're read.
 
@@ -54,7 +54,7 @@ These hold for all input, in every run that doesn't crash.
 
 **Reading**
 - A coordinate is what its digits say, to the nearest 0.000001 mm, and a number is refused only if that is out of range. Splitting the text into a sign, digits and an exponent is only tested.
-- Adding a line to the grid sets its own corner and no other, or else refuses the file. Splitting the files into lines and cells, passing every line on to the grid, and reading the cells of a size class are only tested.
+- Adding a line to the grid sets its own corner and no other, or else refuses the file. Splitting the files into lines and cells, passing every line on to the grid or the size classes, and reading the cells of a size class are only tested.
 - Any full rectangle of corners with at least one panel makes a grid, and nothing else does. Size classes are accepted exactly when they rise, the last has no upper end and no two share a name.
 - Parsing a label and printing it gives back the same text, and every printed label parses back to itself.
 
@@ -73,7 +73,7 @@ These hold for all input, in every run that doesn't crash.
 
 ## What's only tested
 - The angles and the jig rotation, which use floating point. Tests check that they agree, and that they lay the panel on its three corners.
-- The parts of reading that are named above. Generated grids, and generated spellings of a number, have to read back as they were written.
+- The parts of reading that are named above. Generated grids, and generated spellings of a number, have to read back as they were written. Generated notes, extra columns and blank rows are added to both files, which have to read as before, or be refused for a stray quote or a repeated heading.
 - The report as text, including its summary, which columns it has, the `warp/t` column and the order of the rows. On generated roofs and walls, every cell is compared with a simple model's, and each printed rotation has to give its own panel's axes. The two lists are also compared with awk's on a roof of 150,000 panels.
 - The command line, and the wording of the messages.
 - That the program doesn't crash. That's proved only of a few parts, such as reading a label or a coordinate. Overflow is checked at run time, so it would stop the program and not give a wrong answer.
