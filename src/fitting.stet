@@ -46,7 +46,7 @@ spec fn is_over_limit(panel: Panel, grid: Grid) -> Bool {
 // Whether the panel holds the warp and the rotation of its own four corners.
 spec fn is_measured(panel: Panel, grid: Grid) -> Bool {
   grid.has_panel(panel.label)
-    and grid.corners_of(panel.label).has_plane()
+    and grid.corners_of(panel.label).has_normal()
     and is_warp(grid.corners_of(panel.label), panel.warp.units)
     and identical(panel.rotation, rotations.of_panel(grid.corners_of(panel.label)))
 }
@@ -60,7 +60,7 @@ spec fn has_true_excess(panel: Panel, grid: Grid) -> Bool {
 
 fn measure(label: Label, grid: Grid, size_classes: Classes) -> Panel {
   require grid.has_panel(label)
-  claim succeeds == grid.corners_of(label).has_plane()
+  claim succeeds == grid.corners_of(label).has_normal()
   claim if fails NoPlane(refusal) { refusal.panel == label }
   claim if succeeds {
     result.label == label and is_classed(result, grid, size_classes) and is_measured(result, grid)
@@ -69,7 +69,7 @@ fn measure(label: Label, grid: Grid, size_classes: Classes) -> Panel {
   claim if succeeds { (result.excess() > 0) == is_over_limit(result, grid) }
 
   corners = grid.corners_of(label)
-  if not corners.has_plane() { fail NoPlane { panel: label } }
+  if not corners.has_normal() { fail NoPlane { panel: label } }
   longest_edge = corners.longest_edge()
   Panel {
     label,
@@ -117,7 +117,7 @@ pub fn fit(grid: Grid, size_classes: Classes) -> Schedule fails NoPlane {
 
   // A grid is refused only for a panel that has no plane, and the refusal names it.
   claim if fails NoPlane(refusal) {
-    grid.has_panel(refusal.panel) and not grid.corners_of(refusal.panel).has_plane()
+    grid.has_panel(refusal.panel) and not grid.corners_of(refusal.panel).has_normal()
   }
 
   var schedule = Schedule { accepted: [], flagged: [] }

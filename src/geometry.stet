@@ -149,7 +149,7 @@ fn Normal.dot(self, x: i128, y: i128, z: i128) -> Integer {
 fn wide_product(a: i128, b: i128) -> Integer { Integer.from_i128(a).mul(Integer.from_i128(b)) }
 
 // False if the three corners that set the plane are on one line.
-pub fn Corners.has_plane(self) -> Bool {
+pub fn Corners.has_normal(self) -> Bool {
   claim result == (dot(normal_of(self), normal_of(self)) > 0)
 
   @normal() != Normal { x: 0, y: 0, z: 0 }
@@ -162,7 +162,7 @@ fn direction(x: i128, y: i128, z: i128) -> Vec3<F64> {
 // The panel's own axes: x runs to the next column, z is the normal, and y leans toward the next
 // row. They only become floats here, after the cross product, so even a sliver's are accurate.
 pub fn Corners.axes(self) -> Mat3<F64> {
-  require @has_plane()
+  require @has_normal()
 
   edge = @origin.offset_to(@next_column)
   normal = @normal()
@@ -190,7 +190,7 @@ fn root_of_ratio_rounded_up(dividend: Integer, divisor: Integer) -> Int {
 // Returns how far the fourth corner is from the plane of the other three. It's rounded up, and so
 // it's over a limit exactly when the true distance is.
 pub fn Corners.warp(self) -> Warp {
-  require @has_plane()
+  require @has_normal()
   claim is_warp(self, result.units)
   claim every limit: Warp { (result > limit) == warp_exceeds(self, limit.units) }
 

@@ -44,10 +44,10 @@ test "the warp is measured at right angles to a sloping panel" {
   expect corners.warp() == 8
 }
 
-test "three corners on one line have no plane" {
-  expect not rectangle(0, 1000).has_plane()
-  expect not Corners { ..rectangle(1000, 1000), next_row: point(2000, 0, 0) }.has_plane()
-  expect Corners { ..rectangle(1000, 1000), next_row: point(2000, 0.000001, 0) }.has_plane()
+test "three corners on one line have no normal" {
+  expect not rectangle(0, 1000).has_normal()
+  expect not Corners { ..rectangle(1000, 1000), next_row: point(2000, 0, 0) }.has_normal()
+  expect Corners { ..rectangle(1000, 1000), next_row: point(2000, 0.000001, 0) }.has_normal()
 }
 
 test "the largest warp that the coordinates allow" {
@@ -62,7 +62,7 @@ test "the largest warp that the coordinates allow" {
 }
 
 test "the warp is the same whichever way the grid is numbered" (corners: Corners) {
-  if not corners.has_plane() { return }
+  if not corners.has_normal() { return }
   transposed = Corners { ..corners, next_column: corners.next_row, next_row: corners.next_column }
   expect transposed.warp() == corners.warp()
 }

@@ -12,7 +12,7 @@ pub data JigRotation { w: F64, x: F64, y: F64, z: F64 }
 pub data Rotation { angles: Angles, jig: JigRotation }
 
 pub fn of_panel(corners: Corners) -> Rotation {
-  require corners.has_plane()
+  require corners.has_normal()
 
   turn = Quat.from_mat3(corners.axes()) else panic("a panel's axes are at right angles")
   (yaw, pitch, roll) = turn.to_euler(:zyx)

@@ -58,14 +58,14 @@ test "every panel along the axes and their diagonals" {
     point(each(-1, 0, 1), each(-1, 0, 1), each(-1, 0, 1)),
     point(each(-1, 0, 1), each(-1, 0, 1), each(-1, 0, 1)),
   )
-  if corners.has_plane() { check_lies_on_its_corners(corners) }
+  if corners.has_normal() { check_lies_on_its_corners(corners) }
 }
 
 test "both forms lay a flat panel on its three corners" (corners: Corners) {
-  if corners.has_plane() { check_lies_on_its_corners(corners) }
+  if corners.has_normal() { check_lies_on_its_corners(corners) }
 }
 
 test "a vertical first edge gives no roll, whichever way the panel faces" (next_row: Point) {
   corners = spanning(point(0, 0, each(3000, -3000)), next_row)
-  if corners.has_plane() { expect of_panel(corners).angles.roll == 0.0 }
+  if corners.has_normal() { expect of_panel(corners).angles.roll == 0.0 }
 }

@@ -3,7 +3,7 @@ part of geometry
 // A check on `warp_exceeds`: if three corners are level, the warp is what a tape would measure
 // straight up or down to the fourth.
 pub proof fn level_warp_is_the_height(corners: Corners, limit: Warp) {
-  require corners.has_plane()
+  require corners.has_normal()
   require corners.origin.z == corners.next_column.z, corners.origin.z == corners.next_row.z
 
   spec height = corners.fourth.z.units - corners.origin.z.units
