@@ -99,6 +99,31 @@ test "ditto marks in a note can't hide a size class" with scenarios {
   })
 }
 
+// Runs the command on these lines of a grid, with the example's classes.
+fn run_grid(lines: [Str]) -> CommandResult {
+  write_file("roof.csv", "corner,x,y,z\n{lines.join("\n")}\n")
+  run_command(usual_arguments)
+}
+
+fn no_plane(panel: Str) -> CommandResult {
+  refusal(
+    "roof.csv: panel {panel} has no plane, because one of its first three corners is less than 10 mm from the line through the other two (lengths must be in millimetres)"
+  )
+}
+
+test "a grid in metres is refused" with scenarios {
+  with_example(() => {
+    expect run_grid(["A1,0,0,0", "B1,1.2,0,0", "A2,0,1.2,0", "B2,1.2,1.2,0.015"]) == no_plane("A1")
+  })
+}
+
+test "three corners that miss a line only by rounding are refused" with scenarios {
+  with_example(() => {
+    expect run_grid(["A1,0,0,0", "B1,1000,0,333.333333", "A2,-500,0,-166.666667", "B2,0,1000,0"])
+      == no_plane("A1")
+  })
+}
+
 test "a reader that goes away is reported as lost output" with scenarios {
   with_example(() => {
     process = start_command(usual_arguments)
