@@ -2,7 +2,7 @@
 part proofs/fitting
 
 import ./classes { Classes, SizeClass }
-import ./geometry { Warp, WholeMillimetres, is_longest_edge, is_warp, warp_exceeds }
+import ./geometry { Warp, WholeMillimetres, is_longest_edge, is_warp, lacks_plane, warp_exceeds }
 import ./grids { Grid }
 import ./labels { Label }
 import ./rotations { Rotation }
@@ -60,7 +60,7 @@ spec fn has_true_excess(panel: Panel, grid: Grid) -> Bool {
 
 fn measure(label: Label, grid: Grid, size_classes: Classes) -> Panel {
   require grid.has_panel(label)
-  claim succeeds == grid.corners_of(label).has_normal()
+  claim fails == lacks_plane(grid.corners_of(label))
   claim if fails NoPlane(refusal) { refusal.panel == label }
   claim if succeeds {
     result.label == label and is_classed(result, grid, size_classes) and is_measured(result, grid)
@@ -115,9 +115,15 @@ pub fn fit(grid: Grid, size_classes: Classes) -> Schedule fails NoPlane {
     every panel in result.flagged { is_measured(panel, grid) and has_true_excess(panel, grid) }
   }
 
-  // A grid is refused only for a panel that has no plane, and the refusal names it.
+  // A grid is refused exactly when a panel has no plane, and the refusal names such a panel.
+  claim if succeeds {
+    every label: Label {
+      if grid.has_panel(label) { not lacks_plane(grid.corners_of(label)) }
+    }
+  }
+
   claim if fails NoPlane(refusal) {
-    grid.has_panel(refusal.panel) and not grid.corners_of(refusal.panel).has_normal()
+    grid.has_panel(refusal.panel) and lacks_plane(grid.corners_of(refusal.panel))
   }
 
   var schedule = Schedule { accepted: [], flagged: [] }

@@ -125,6 +125,23 @@ pub spec fn is_warp(corners: Corners, micrometres: Int) -> Bool {
     and (micrometres == 0 or warp_exceeds(corners, micrometres - 1))
 }
 
+// Whether the point is less than 10 mm from the line through `start` and `end`. The distance is
+// |line × offset| / |line|.
+spec fn is_near_line(point: Point, start: Point, end: Point) -> Bool {
+  area = cross(between(start, end), between(start, point))
+  dot(area, area) < 10_000_000 * 10_000_000 * distance_squared(start, end)
+}
+
+pub spec fn lacks_plane(corners: Corners) -> Bool {
+  (a1, b1, a2) = (corners.origin, corners.next_column, corners.next_row)
+  a1 == b1
+    or a1 == a2
+    or b1 == a2
+    or is_near_line(a1, b1, a2)
+    or is_near_line(b1, a1, a2)
+    or is_near_line(a2, a1, b1)
+}
+
 // At right angles to the panel's plane, and of any length.
 data Normal { x: i128, y: i128, z: i128 }
 
