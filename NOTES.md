@@ -6,9 +6,8 @@
 3. **Which corner is the fourth?** We take the one diagonally opposite the corner that names the panel, and put the plane through the other three. On a panel that is far from a parallelogram, another corner would give another warp, so the numbering can decide a verdict. A trapezoid with sides of 1400 and 700 mm has a warp of 10 mm, or of 20 mm if the grid is numbered from the other end. The cautious choice would be the worst of the four corners.
 4. **In what unit is the allowed twist?** It is compared with the warp, so we take it as millimetres at the fourth corner.
 5. **How does an edge become whole millimetres?** We round to the nearest, and a half goes up, so that noise in a CAD export doesn't move a 1500 mm edge into another class.
-6. **What of a panel whose three corners are on one line?** It has no plane and no warp, so it belongs in neither list. We refuse the whole grid, and name the panel. So a dome whose first row of corners is all at its crown is refused, though it's read if the crown is the last row. Corners that miss a line only by rounding aren't refused, and their plane is arbitrary: one such flat panel was flagged with a warp of 1000 mm. Should there be a tolerance, or another plane for a triangle?
-7. **Should a panel that crosses itself refuse the grid?** We don't check outlines, so two swapped labels go unnoticed, and diagonals are measured as edges. With the example's classes, a 1200 mm square with a warp of 15 mm is flagged as small. Swap its labels A2 and B2, and it's accepted as medium. A check would catch that, but might refuse a sharply folded panel that was meant.
-8. **Should the engineer state the grid's size, or a smallest edge?** We take the grid as it comes. A file that has lost its whole last row or column reads as a smaller roof, and one that's cut inside its last number reads as another point. A grid in metres reads as panels of about 1 mm, which all pass. Only the report's count of panels and its lengths show any of these.
+6. **Should a panel that crosses itself refuse the grid?** We don't check outlines, so two swapped labels go unnoticed, and diagonals are measured as edges. With the example's classes, a 1200 mm square with a warp of 15 mm is flagged as small. Swap its labels A2 and B2, and it's accepted as medium. A check would catch that, but might refuse a sharply folded panel that was meant.
+7. **Should the engineer state the grid's size?** We take the grid as it comes. A file that has lost its whole last row or column reads as a smaller roof, and one that's cut inside its last number reads as another point. Only the report's count of panels and its lengths show either of these.
 
 ## Rules that must always hold
 1. A panel is flagged if and only if its warp exceeds the limit of its size class. Once the coordinates have been read to six places, no rounding lets a panel through, or flags one that is exactly at its limit.
@@ -17,6 +16,7 @@
 4. A label that is read prints back as the same text, and no two panels share a label.
 5. The three angles and the jig rotation are the same rotation, and it lays a flat panel on its three corners.
 6. Input with a mistake in it gives no report, so nobody orders glass from half of one.
+7. A grid whose corners were all read is refused for its shape exactly when a panel has no plane, and the message names such a panel. README.md gives the rule.
 
 ## Other rules
 - The panel's normal follows the grid's numbering by the right-hand rule, and is never flipped to point up. So a level panel has a roll of ±180° if its rows run toward -y while its columns run toward +x.

@@ -21,7 +21,7 @@ pub data NoPlane { panel: Label }
 
 pub NoPlane is Shown {
   fn text(self) -> Text {
-    "panel {@panel} has no plane, because its first three corners are on one line"
+    "panel {@panel} has no plane, because one of its first three corners is less than {geometry.shape_tolerance} mm from the line through the other two (lengths must be in millimetres)"
   }
 }
 
@@ -69,7 +69,7 @@ fn measure(label: Label, grid: Grid, size_classes: Classes) -> Panel {
   claim if succeeds { (result.excess() > 0) == is_over_limit(result, grid) }
 
   corners = grid.corners_of(label)
-  if not corners.has_normal() { fail NoPlane { panel: label } }
+  if not corners.has_plane() { fail NoPlane { panel: label } }
   longest_edge = corners.longest_edge()
   Panel {
     label,

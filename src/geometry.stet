@@ -16,6 +16,10 @@ pub type Warp = Millimetres where it >= 0
 const nanometres_per_millimetre = 1_000_000
 const nanometres_per_micrometre = 1000
 
+// The distance in millimetres that the rules for a panel's shape go by.
+pub const shape_tolerance = 10
+const tolerance_squared = (shape_tolerance * nanometres_per_millimetre).pow(2)
+
 pub data Point { x: Coordinate, y: Coordinate, z: Coordinate }
 
 // The corners of a panel. For panel A1, they're A1, B1, A2 and B2.
@@ -170,6 +174,22 @@ pub fn Corners.has_normal(self) -> Bool {
   claim result == (dot(normal_of(self), normal_of(self)) > 0)
 
   @normal() != Normal { x: 0, y: 0, z: 0 }
+}
+
+// False if the three corners that set the plane are so nearly on one line that it means nothing.
+pub fn Corners.has_plane(self) -> Bool {
+  claim result == not lacks_plane(self)
+  claim if result { @has_normal() }
+
+  // The corner that's nearest to the line through the other two is opposite the longest side. Its
+  // distance is |normal| / |side|.
+  side_squared = max(
+    max(@origin.squared_distance_to(@next_column), @origin.squared_distance_to(@next_row)),
+    @next_column.squared_distance_to(@next_row),
+  )
+  normal = @normal()
+  area_squared = normal.dot(normal.x, normal.y, normal.z)
+  @has_normal() and area_squared.compare(wide_product(side_squared, tolerance_squared)) >= 0
 }
 
 fn direction(x: i128, y: i128, z: i128) -> Vec3<F64> {

@@ -50,6 +50,28 @@ test "three corners on one line have no normal" {
   expect Corners { ..rectangle(1000, 1000), next_row: point(2000, 0.000001, 0) }.has_normal()
 }
 
+test "each of the first three corners has to be 10 mm from the line through the others" {
+  reach: Coordinate = each(600, far)
+  height: Coordinate = each(10, 9.999999)
+  triangle = [point(-reach, 0, 0), point(reach, 0, 0), point(0, 0, height)]
+  turn = each(0..3)
+  corners = Corners {
+    origin: triangle[turn],
+    next_column: triangle[(turn + 1) % 3],
+    next_row: triangle[(turn + 2) % 3],
+    fourth: point(0, 0, 1000),
+  }
+
+  expect corners.has_plane() == (height == 10)
+}
+
+test "corners that are the same point have no plane" {
+  expect not rectangle(0, 0).has_plane()
+  expect not rectangle(0, 1000).has_plane()
+  expect not rectangle(1000, 0).has_plane()
+  expect not Corners { ..rectangle(1000, 1000), next_row: point(1000, 0, 0) }.has_plane()
+}
+
 test "the largest warp that the coordinates allow" {
   corners = Corners {
     origin: point(far, -far, -far),

@@ -21,6 +21,12 @@ fn refusal(message: Str) -> CommandResult {
   CommandResult { exit_code: 2, stderr: "glazefit: {message}\n" }
 }
 
+fn no_plane(panel: Str) -> CommandResult {
+  refusal(
+    "roof.csv: panel {panel} has no plane, because one of its first three corners is less than 10 mm from the line through the other two (lengths must be in millimetres)"
+  )
+}
+
 test "the example has flagged panels, and exits with 1" with scenarios {
   with_example(() => {
     expect run_command(usual_arguments)
@@ -66,8 +72,7 @@ test "a mistake names its file, and gives no report" with scenarios {
   with_example(() => {
     // Only the last panel is at fault.
     write_file("roof.csv", example_roof.replace("C3,2400,2400,6734.8", "C3,2400,1200,6567.7"))
-    expect run_command(usual_arguments)
-      == refusal("roof.csv: panel C2 has no plane, because its first three corners are on one line")
+    expect run_command(usual_arguments) == no_plane("C2")
 
     write_file("roof.csv", example_roof.replace("D3", "E3"))
     expect run_command(usual_arguments) == refusal("roof.csv: corner E1 is missing")
@@ -105,12 +110,6 @@ fn run_grid(lines: [Str]) -> CommandResult {
   run_command(usual_arguments)
 }
 
-fn no_plane(panel: Str) -> CommandResult {
-  refusal(
-    "roof.csv: panel {panel} has no plane, because one of its first three corners is less than 10 mm from the line through the other two (lengths must be in millimetres)"
-  )
-}
-
 test "a grid in metres is refused" with scenarios {
   with_example(() => {
     expect run_grid(["A1,0,0,0", "B1,1.2,0,0", "A2,0,1.2,0", "B2,1.2,1.2,0.015"]) == no_plane("A1")
@@ -120,6 +119,19 @@ test "a grid in metres is refused" with scenarios {
 test "three corners that miss a line only by rounding are refused" with scenarios {
   with_example(() => {
     expect run_grid(["A1,0,0,0", "B1,1000,0,333.333333", "A2,-500,0,-166.666667", "B2,0,1000,0"])
+      == no_plane("A1")
+  })
+}
+
+test "a corner may be exactly 10 mm from the line through two others, and no less" with scenarios {
+  with_example(() => {
+    run = run_grid(["A1,600,-10,0", "B1,1200,0,0", "A2,0,0,0", "B2,600,1000,5"])
+    expect run.exit_code == 0
+    expect run.stdout.ends_with(
+      "A1     small  1166  5.000  12.000    0.63  0.955  0.000  0.000  0.999965  0.000000  0.000000  0.008332\n"
+    )
+
+    expect run_grid(["A1,0,0,0", "B1,1200,0,0", "A2,600,9.999999,0", "B2,1800,9.999999,0"])
       == no_plane("A1")
   })
 }
