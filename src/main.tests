@@ -27,6 +27,10 @@ fn no_plane(panel: Str) -> CommandResult {
   )
 }
 
+fn not_convex(panel: Str) -> CommandResult {
+  refusal("roof.csv: panel {panel} isn't convex, so look for swapped labels")
+}
+
 test "the example has flagged panels, and exits with 1" with scenarios {
   with_example(() => {
     expect run_command(usual_arguments)
@@ -133,6 +137,14 @@ test "a corner may be exactly 10 mm from the line through two others, and no les
 
     expect run_grid(["A1,0,0,0", "B1,1200,0,0", "A2,600,9.999999,0", "B2,1800,9.999999,0"])
       == no_plane("A1")
+  })
+}
+
+test "swapped labels can't move a flagged panel into a looser class" with scenarios {
+  with_example(() => {
+    expect run_grid(["A1,0,0,0", "B1,1200,0,0", "A2,0,1200,0", "B2,1200,1200,15"]).exit_code == 1
+    expect run_grid(["A1,0,0,0", "B1,1200,0,0", "B2,0,1200,0", "A2,1200,1200,15"])
+      == not_convex("A1")
   })
 }
 
