@@ -2,7 +2,9 @@
 part proofs/fitting
 
 import ./classes { Classes, SizeClass }
-import ./geometry { Warp, WholeMillimetres, is_longest_edge, is_warp, lacks_plane, warp_exceeds }
+import ./geometry {
+  Warp, WholeMillimetres, is_longest_edge, is_not_convex, is_warp, lacks_plane, warp_exceeds,
+}
 import ./grids { Grid }
 import ./labels { Label }
 import ./rotations { Rotation }
@@ -58,9 +60,16 @@ spec fn has_true_excess(panel: Panel, grid: Grid) -> Bool {
     and is_warp(grid.corners_of(panel.label), panel.class.max_warp.units + panel.excess().units)
 }
 
+// Whether the panel is in the grid, and breaks neither of the rules for its shape.
+spec fn is_pane(label: Label, grid: Grid) -> Bool {
+  grid.has_panel(label)
+    and not lacks_plane(grid.corners_of(label))
+    and not is_not_convex(grid.corners_of(label))
+}
+
 fn measure(label: Label, grid: Grid, size_classes: Classes) -> Panel {
   require grid.has_panel(label)
-  claim fails == lacks_plane(grid.corners_of(label))
+  claim succeeds == is_pane(label, grid)
   claim if fails NoPlane(refusal) { refusal.panel == label }
   claim if succeeds {
     result.label == label and is_classed(result, grid, size_classes) and is_measured(result, grid)
@@ -115,15 +124,16 @@ pub fn fit(grid: Grid, size_classes: Classes) -> Schedule fails NoPlane {
     every panel in result.flagged { is_measured(panel, grid) and has_true_excess(panel, grid) }
   }
 
-  // A grid is refused exactly when a panel has no plane, and the refusal names such a panel.
+  // A grid is refused exactly when a panel can't be a pane of glass, and the refusal names such a
+  // panel.
   claim if succeeds {
     every label: Label {
-      if grid.has_panel(label) { not lacks_plane(grid.corners_of(label)) }
+      if grid.has_panel(label) { is_pane(label, grid) }
     }
   }
 
   claim if fails NoPlane(refusal) {
-    grid.has_panel(refusal.panel) and lacks_plane(grid.corners_of(refusal.panel))
+    grid.has_panel(refusal.panel) and not is_pane(refusal.panel, grid)
   }
 
   var schedule = Schedule { accepted: [], flagged: [] }

@@ -146,6 +146,26 @@ pub spec fn lacks_plane(corners: Corners) -> Bool {
     or is_near_line(a2, a1, b1)
 }
 
+type Side = same | opposite
+
+// Whether the point is more than 10 mm past the line through `start` and `end`, on that side of it
+// from `third`. `across` is in the plane of those three, at right angles to the line and toward
+// `third`, so how far the point is out of the plane plays no part.
+spec fn is_past_line(point: Point, start: Point, end: Point, side: Side, third: Point) -> Bool {
+  line = between(start, end)
+  across = cross(cross(line, between(start, third)), line)
+  reach = dot(between(start, point), across)
+  (if side == :same { reach > 0 } else { reach < 0 })
+    and reach * reach > 10_000_000 * 10_000_000 * dot(across, across)
+}
+
+pub spec fn is_not_convex(corners: Corners) -> Bool {
+  (a1, b1, a2, b2) = (corners.origin, corners.next_column, corners.next_row, corners.fourth)
+  is_past_line(b2, b1, a2, :same, a1)
+    or is_past_line(b2, a1, b1, :opposite, a2)
+    or is_past_line(b2, a1, a2, :opposite, b1)
+}
+
 // At right angles to the panel's plane, and of any length.
 data Normal { x: i128, y: i128, z: i128 }
 

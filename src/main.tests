@@ -1,4 +1,5 @@
 // These tests run the real main on a simulated machine.
+import arrays
 import vectors { vec3 }
 import server/scenarios { CommandResult, run_command, start_command, write_file }
 import ./rotations { Angles, JigRotation }
@@ -156,7 +157,7 @@ test "a reader that goes away is reported as lost output" with scenarios {
   })
 }
 
-// How far a corner is from its place on a lattice of 1000 mm squares.
+// How far a corner is from its place on a lattice of squares.
 type Shift = Int where -40 <= it <= 40
 type Limit = Int where 0 <= it <= 80
 type Side = Int where 2 <= it <= 4
@@ -191,7 +192,43 @@ fn model_length(a: ModelPoint, b: ModelPoint) -> F64 {
 }
 
 fn model_direction(x: i128, y: i128, z: i128) -> V3 {
-  vec3(F64(x), F64(y), F64(z)).normalize() else panic("the shifts are too small to close a panel")
+  vec3(F64(x), F64(y), F64(z)).normalize() else panic("a panel with no plane has no row")
+}
+
+fn model_dot(a: ModelPoint, b: ModelPoint) -> i128 { a[0] * b[0] + a[1] * b[1] + a[2] * b[2] }
+
+// The way from the line through `start` and `end` to the point, at right angles to the line. To
+// keep its numbers whole, it's multiplied by the line's length squared.
+fn model_across(start: ModelPoint, end: ModelPoint, point: ModelPoint) -> ModelPoint {
+  (line, offset) = (model_offset(start, end), model_offset(start, point))
+  arrays.map([0, 1, 2], i => offset[i] * model_dot(line, line) - line[i] * model_dot(line, offset))
+}
+
+fn model_is_near(start: ModelPoint, end: ModelPoint, point: ModelPoint) -> Bool {
+  (line, across) = (model_offset(start, end), model_across(start, end, point))
+  model_dot(across, across) < 100 * model_dot(line, line) * model_dot(line, line)
+}
+
+// Whether the point is more than 10 mm from the line that begins at `start`, going `toward`.
+fn model_is_past(start: ModelPoint, toward: ModelPoint, point: ModelPoint) -> Bool {
+  reach = model_dot(model_offset(start, point), toward)
+  reach > 0 and reach * reach > 100 * model_dot(toward, toward)
+}
+
+fn model_refusal(name: Str, around: [ModelPoint; 4]) -> CommandResult? {
+  [a1, b1, b2, a2] = around
+  if a1 == b1 or a1 == a2 or b1 == a2 { return no_plane(name) }
+  if model_is_near(b1, a2, a1) or model_is_near(a1, a2, b1) or model_is_near(a1, b1, a2) {
+    return no_plane(name)
+  }
+
+  if model_is_past(b1, model_across(b1, a2, a1), b2)
+      or model_is_past(a1, arrays.map(model_across(a1, b1, a2), part => -part), b2)
+      or model_is_past(a1, arrays.map(model_across(a1, a2, b1), part => -part), b2) {
+    return not_convex(name)
+  }
+
+  none
 }
 
 fn model_row(
@@ -246,7 +283,7 @@ fn check_list(list: Str, title: Str, model: [ModelRow], thickness: ModelThicknes
   }
 }
 
-test "the report matches a simple model" (
+test "the report or the refusal matches a simple model" (
   columns: Side,
   rows: Side,
   shifts: [[[Shift; 3]; 4]; 4],
@@ -255,18 +292,20 @@ test "the report matches a simple model" (
   placing: Placing,
   thickness: ModelThickness,
 ) with scenarios {
+  // On the smaller lattices, the shifts are enough to squash a panel or turn it inside out.
+  spacing = each(1000, 60, 20)
   letters = ["A", "B", "C", "D"]
   var points = [[[i128(0); 3]; 4]; 4], roof = "corner,x,y,z\n"
   for column in 0..columns {
     for row in 0..rows {
       [dx, dy, dz] = shifts[column][row]
-      [x, y, z] = placing.place([column * 1000 + dx, row * 1000 + dy, dz])
+      [x, y, z] = placing.place([column * spacing + dx, row * spacing + dy, dz])
       points[column][row] = [x, y, z]
       roof.add("{letters[column]}{row + 1},{x},{y},{z}\n")
     }
   }
 
-  var flagged = List<ModelRow>(), accepted = List<ModelRow>()
+  var flagged = List<ModelRow>(), accepted = List<ModelRow>(), refusals = List<CommandResult>()
   for row in 0..rows - 1 {
     for column in 0..columns - 1 {
       around = [
@@ -275,7 +314,13 @@ test "the report matches a simple model" (
         points[column + 1][row + 1],
         points[column][row + 1],
       ]
-      panel = model_row("{letters[column]}{row + 1}", around, small_limit, large_limit)
+      name = "{letters[column]}{row + 1}"
+      if model_refusal(name, around) is some(refused) {
+        refusals.push(refused)
+        continue
+      }
+
+      panel = model_row(name, around, small_limit, large_limit)
       if panel.is_flagged { flagged.push(panel) } else { accepted.push(panel) }
     }
   }
@@ -287,6 +332,11 @@ test "the report matches a simple model" (
       "class,max_edge,max_warp\nsmall,1020,{small_limit}\nlarge,,{large_limit}",
     )
     run = run_command("roof.csv --classes classes.csv --thickness {thickness}")
+    if refusals.first() is some(first) {
+      expect run == first
+      return
+    }
+
     sections = run.stdout.split_text("\n\n").list()
     expect sections.size == 3
     panels = ((columns - 1) * (rows - 1)).with_noun("panel")
