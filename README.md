@@ -50,11 +50,18 @@ Panel A1 has the corners A1, B1, A2 and B2. Its plane goes through the first thr
 The panel's x axis runs from A1 to B1, its y axis is in the plane on A2's side, and its z axis is x × y. The angles and the jig rotation both take the building's axes to these.
 
 ## Shapes that are refused
-A panel that can't be a pane of glass refuses the whole grid, with exit code 2 and no report. The rule is given for panel A1, and applies to every panel.
+A panel that can't be a pane of glass refuses the whole grid, with exit code 2 and no report. The two rules are given for panel A1, and apply to every panel.
 
 **No plane.** Any of A1, B1 and A2 is less than 10 mm from the line through the other two, or two of them are the same point. This catches a grid in metres. It also refuses a dome whose crown is its first row.
 
-Exactly 10 mm passes, going by the coordinates as they were read. Only the first such panel, row by row, is named.
+**Not convex.** Looking square-on at the panel's plane, so that the warp plays no part, B2 is more than 10 mm
+- past the line through B1 and A2, on A1's side, or
+- past the line through A1 and B1, on the side away from A2, or
+- past the line through A1 and A2, on the side away from B1.
+
+This catches swapped labels. A fourth corner that lies on B1 or A2 passes, as at a dome's crown in the last row.
+
+Exactly 10 mm passes both rules, which go by the coordinates as they were read. Only the first such panel, row by row, is named, and "no plane" is tried first.
 
 ## What's proved
 These hold for all input, in every run that doesn't crash.

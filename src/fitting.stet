@@ -19,11 +19,18 @@ pub data Panel {
 
 pub data Schedule { accepted: List<Panel>, flagged: List<Panel> }
 
-pub data NoPlane { panel: Label }
+pub data BadShape { panel: Label, fault: Fault }
 
-pub NoPlane is Shown {
+pub type Fault = no_plane | not_convex
+
+pub BadShape is Shown {
   fn text(self) -> Text {
-    "panel {@panel} has no plane, because one of its first three corners is less than {geometry.shape_tolerance} mm from the line through the other two (lengths must be in millimetres)"
+    reason = match @fault {
+      :no_plane => "has no plane, because one of its first three corners is less than {geometry.shape_tolerance} mm from the line through the other two (lengths must be in millimetres)"
+      :not_convex => "isn't convex, so look for swapped labels"
+    }
+
+    "panel {@panel} {reason}"
   }
 }
 
@@ -67,10 +74,19 @@ spec fn is_pane(label: Label, grid: Grid) -> Bool {
     and not is_not_convex(grid.corners_of(label))
 }
 
+// Whether the panel breaks the rule that it's refused for. Having no plane comes first.
+spec fn is_true_fault(refusal: BadShape, grid: Grid) -> Bool {
+  grid.has_panel(refusal.panel) and match refusal.fault {
+    :no_plane => lacks_plane(grid.corners_of(refusal.panel))
+    :not_convex => is_not_convex(grid.corners_of(refusal.panel))
+      and not lacks_plane(grid.corners_of(refusal.panel))
+  }
+}
+
 fn measure(label: Label, grid: Grid, size_classes: Classes) -> Panel {
   require grid.has_panel(label)
   claim succeeds == is_pane(label, grid)
-  claim if fails NoPlane(refusal) { refusal.panel == label }
+  claim if fails BadShape(refusal) { refusal.panel == label and is_true_fault(refusal, grid) }
   claim if succeeds {
     result.label == label and is_classed(result, grid, size_classes) and is_measured(result, grid)
   }
@@ -78,7 +94,8 @@ fn measure(label: Label, grid: Grid, size_classes: Classes) -> Panel {
   claim if succeeds { (result.excess() > 0) == is_over_limit(result, grid) }
 
   corners = grid.corners_of(label)
-  if not corners.has_plane() { fail NoPlane { panel: label } }
+  if not corners.has_plane() { fail BadShape { panel: label, fault: :no_plane } }
+  if not corners.is_convex() { fail BadShape { panel: label, fault: :not_convex } }
   longest_edge = corners.longest_edge()
   Panel {
     label,
@@ -94,7 +111,7 @@ spec fn times_listed(schedule: Schedule, label: Label) -> Int {
     + schedule.flagged.count(panel => panel.label == label)
 }
 
-pub fn fit(grid: Grid, size_classes: Classes) -> Schedule fails NoPlane {
+pub fn fit(grid: Grid, size_classes: Classes) -> Schedule fails BadShape {
   // Each panel is listed exactly once, and nothing else is listed.
   claim if succeeds {
     every label: Label {
@@ -132,9 +149,7 @@ pub fn fit(grid: Grid, size_classes: Classes) -> Schedule fails NoPlane {
     }
   }
 
-  claim if fails NoPlane(refusal) {
-    grid.has_panel(refusal.panel) and not is_pane(refusal.panel, grid)
-  }
+  claim if fails BadShape(refusal) { is_true_fault(refusal, grid) }
 
   var schedule = Schedule { accepted: [], flagged: [] }
   panels = grid.panels()

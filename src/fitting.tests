@@ -41,5 +41,19 @@ test "a raised corner warps the four panels around it, which are listed row by r
 }
 
 test "a panel with no plane refuses the grid" {
-  expect fit_one(0, lift: 5) fails NoPlane { panel: label("A1") }
+  expect fit_one(0, lift: 5) fails BadShape { panel: label("A1"), fault: :no_plane }
+}
+
+test "the first bad panel is named, row by row, whichever rule it breaks" {
+  var points = level_points(3, 3)
+  points[label("A3")] = points[label("A2")]
+  expect fit(Grid(points), two_classes()) fails BadShape { panel: label("A2"), fault: :no_plane }
+
+  points[label("C2")] = point(2100, 1100, 0)
+  expect fit(Grid(points), two_classes()) fails BadShape { panel: label("B1"), fault: :not_convex }
+
+  // Now B1 breaks both rules.
+  points[label("C1")] = point(2005, 1000, 0)
+  points[label("C2")] = point(1000, 2000, 0)
+  expect fit(Grid(points), two_classes()) fails BadShape { panel: label("B1"), fault: :no_plane }
 }

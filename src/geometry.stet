@@ -169,16 +169,18 @@ pub spec fn is_not_convex(corners: Corners) -> Bool {
 // At right angles to the panel's plane, and of any length.
 data Normal { x: i128, y: i128, z: i128 }
 
+fn Offset.cross(self, other: Offset) -> Normal {
+  Normal {
+    x: i128(@y) * other.z - i128(@z) * other.y,
+    y: i128(@z) * other.x - i128(@x) * other.z,
+    z: i128(@x) * other.y - i128(@y) * other.x,
+  }
+}
+
 fn Corners.normal(self) -> Normal {
   claim result.x == normal_of(self).x, result.y == normal_of(self).y, result.z == normal_of(self).z
 
-  a = @origin.offset_to(@next_column)
-  b = @origin.offset_to(@next_row)
-  Normal {
-    x: i128(a.y) * b.z - i128(a.z) * b.y,
-    y: i128(a.z) * b.x - i128(a.x) * b.z,
-    z: i128(a.x) * b.y - i128(a.y) * b.x,
-  }
+  @origin.offset_to(@next_column).cross(@origin.offset_to(@next_row))
 }
 
 fn Normal.dot(self, x: i128, y: i128, z: i128) -> Integer {
@@ -210,6 +212,28 @@ pub fn Corners.has_plane(self) -> Bool {
   normal = @normal()
   area_squared = normal.dot(normal.x, normal.y, normal.z)
   @has_normal() and area_squared.compare(wide_product(side_squared, tolerance_squared)) >= 0
+}
+
+// Whether the point is more than the tolerance to the right of the line from `start` to `end`, seen
+// from the side that the normal points to. The distance is -reach / (|normal| |line|).
+fn Point.is_right_of(self, start: Point, end: Point, normal: Normal) -> Bool {
+  turn = start.offset_to(end).cross(start.offset_to(self))
+  reach = normal.dot(turn.x, turn.y, turn.z)
+  if reach.sign() >= 0 { return false }
+
+  area_squared = normal.dot(normal.x, normal.y, normal.z)
+  limit_squared = area_squared.mul(wide_product(start.squared_distance_to(end), tolerance_squared))
+  reach.mul(reach).compare(limit_squared) > 0
+}
+
+// False if the outline is dented or crosses itself, as it does when two labels are swapped.
+pub fn Corners.is_convex(self) -> Bool {
+  claim result == not is_not_convex(self)
+
+  normal = @normal()
+  not (@fourth.is_right_of(@next_row, @next_column, normal)
+    or @fourth.is_right_of(@origin, @next_column, normal)
+    or @fourth.is_right_of(@next_row, @origin, normal))
 }
 
 fn direction(x: i128, y: i128, z: i128) -> Vec3<F64> {

@@ -72,6 +72,20 @@ test "corners that are the same point have no plane" {
   expect not Corners { ..rectangle(1000, 1000), next_row: point(1000, 0, 0) }.has_plane()
 }
 
+test "the fourth corner may be 10 mm past each line, and no more, whatever the warp" {
+  // The line from B1 to A2 is 3x + 4y = 3600.
+  (x, y): (Coordinate, Coordinate) = each((594, 442), (2400, -10), (-10, 2400))
+  lift: Coordinate = each(0, 15, -5000, far)
+  expect Corners { ..rectangle(1200, 900), fourth: point(x, y, lift) }.is_convex()
+  further = point(x - 0.000001, y - 0.000001, lift)
+  expect not Corners { ..rectangle(1200, 900), fourth: further }.is_convex()
+}
+
+test "a nanometre decides whether the largest panel is convex" {
+  x: Coordinate = each(-10, -10.000001)
+  expect Corners { ..rectangle(far, far), fourth: point(x, far, -far) }.is_convex() == (x == -10)
+}
+
 test "the largest warp that the coordinates allow" {
   corners = Corners {
     origin: point(far, -far, -far),

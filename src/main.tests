@@ -149,6 +149,33 @@ test "swapped labels can't move a flagged panel into a looser class" with scenar
   })
 }
 
+test "a fourth corner may be exactly 10 mm past a line, and no more" with scenarios {
+  with_example(() => {
+    run = run_grid(["A1,0,0,0", "B1,1200,0,0", "A2,0,900,0", "B2,594,442,15"])
+    expect run.exit_code == 1
+    expect run.stdout.contains(
+      "A1     small  1200  15.000  12.000  3.000    1.88  0.000  0.000  0.000  1.000000  0.000000  0.000000  0.000000\n"
+    )
+
+    first_row = "A1,0,0,0\nB1,1200,0,0\nC1,2400,0,0"
+    expect run_grid([first_row, "A2,0,1200,0", "B2,1200,1200,0", "C2,1189.999999,2400,0"])
+      == not_convex("B1")
+  })
+}
+
+test "a dome's crown may be its last row, but not its first" with scenarios {
+  with_example(() => {
+    run = run_grid(["A1,0,0,0", "B1,1400,0,0", "A2,700,1000,300", "B2,699.999,1000,300"])
+    expect run.exit_code == 0
+    expect run.stdout.ends_with(
+      "A1     small  1400  0.000  12.000    0.00  0.000  0.000  16.699  0.989400  0.145213  0.000000  0.000000\n"
+    )
+
+    expect run_grid(["A2,0,0,0", "B2,1400,0,0", "A1,700,1000,300", "B1,699.999,1000,300"])
+      == no_plane("A1")
+  })
+}
+
 test "a reader that goes away is reported as lost output" with scenarios {
   with_example(() => {
     process = start_command(usual_arguments)
