@@ -186,7 +186,14 @@ fn Corners.normal(self) -> Normal {
 fn Normal.dot(self, x: i128, y: i128, z: i128) -> Integer {
   claim result.value() == @x * x + @y * y + @z * z
 
+  if @narrow_dot(x, y, z) is some(sum) { return Integer.from_i128(sum) }
   wide_product(@x, x).add(wide_product(@y, y)).add(wide_product(@z, z))
+}
+
+// Big integers are slow, and an i128 is enough for a panel of up to about 13 square metres.
+fn Normal.narrow_dot(self, x: i128, y: i128, z: i128) -> i128? {
+  (a, b, c) = (try @x.checked_mul(x), try @y.checked_mul(y), try @z.checked_mul(z))
+  (try a.checked_add(b)).checked_add(c)
 }
 
 fn wide_product(a: i128, b: i128) -> Integer { Integer.from_i128(a).mul(Integer.from_i128(b)) }
