@@ -155,6 +155,7 @@ pub fn fit(grid: Grid, size_classes: Classes) -> Schedule fails BadShape {
   panels = grid.panels()
   for at, label in panels {
     invariant every each: Label { times_listed(schedule, each) == panels[..at].count_of(each) }
+    invariant every each in panels[..at] { is_pane(each, grid) }
 
     panel = measure(label, grid, size_classes)
     if panel.excess() > 0 { schedule.flagged.push(panel) } else { schedule.accepted.push(panel) }

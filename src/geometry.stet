@@ -210,6 +210,8 @@ pub fn Corners.has_plane(self) -> Bool {
   claim result == not lacks_plane(self)
   claim if result { @has_normal() }
 
+  proof longest_side_decides(self)
+
   // The corner that's nearest to the line through the other two is opposite the longest side. Its
   // distance is |normal| / |side|.
   side_squared = max(
@@ -224,8 +226,13 @@ pub fn Corners.has_plane(self) -> Bool {
 // Whether the point is more than the tolerance to the right of the line from `start` to `end`, seen
 // from the side that the normal points to. The distance is -reach / (|normal| |line|).
 fn Point.is_right_of(self, start: Point, end: Point, normal: Normal) -> Bool {
+  claim result == is_right(self, start, end, Vector { x: normal.x, y: normal.y, z: normal.z })
+
   turn = start.offset_to(end).cross(start.offset_to(self))
   reach = normal.dot(turn.x, turn.y, turn.z)
+  spec exact_turn = cross(between(start, end), between(start, self))
+  prove turn.x == exact_turn.x and turn.y == exact_turn.y and turn.z == exact_turn.z
+  prove reach.value() == dot(Vector { x: normal.x, y: normal.y, z: normal.z }, exact_turn)
   if reach.sign() >= 0 { return false }
 
   area_squared = normal.dot(normal.x, normal.y, normal.z)
@@ -237,6 +244,7 @@ fn Point.is_right_of(self, start: Point, end: Point, normal: Normal) -> Bool {
 pub fn Corners.is_convex(self) -> Bool {
   claim result == not is_not_convex(self)
 
+  proof wrong_sides_are_on_the_right(self)
   normal = @normal()
   not (@fourth.is_right_of(@next_row, @next_column, normal)
     or @fourth.is_right_of(@origin, @next_column, normal)

@@ -32,3 +32,65 @@ proof fn rounded_warp_decides(corners: Corners, warp: Int, limit: Int) {
   require is_warp(corners, warp), limit >= 0
   claim (warp > limit) == warp_exceeds(corners, limit)
 }
+
+proof fn longest_side_decides(corners: Corners) {
+  spec a1 = corners.origin
+  spec b1 = corners.next_column
+  spec a2 = corners.next_row
+  spec area_squared = dot(normal_of(corners), normal_of(corners))
+  spec side_squared =
+    max(max(distance_squared(a1, b1), distance_squared(a1, a2)), distance_squared(b1, a2))
+  claim lacks_plane(corners)
+    == (area_squared <= 0 or area_squared < side_squared * tolerance_squared)
+
+  // A triangle has the same area whichever side is its base.
+  prove cross(between(b1, a2), between(b1, a1)) == normal_of(corners)
+  prove is_near_line(a1, b1, a2) == (area_squared < distance_squared(b1, a2) * tolerance_squared)
+  prove is_near_line(b1, a1, a2) == (area_squared < distance_squared(a1, a2) * tolerance_squared)
+  prove is_near_line(a2, a1, b1) == (area_squared < distance_squared(a1, b1) * tolerance_squared)
+  apart_unless_equal(a1, b1)
+  prove if a1 == b1 or a1 == a2 or b1 == a2 { area_squared == 0 }
+}
+
+proof fn apart_unless_equal(a: Point, b: Point) { claim a == b or distance_squared(a, b) > 0 }
+
+spec fn is_right(point: Point, start: Point, end: Point, normal: Vector) -> Bool {
+  reach = dot(normal, cross(between(start, end), between(start, point)))
+  reach < 0
+    and reach * reach > dot(normal, normal) * (distance_squared(start, end) * tolerance_squared)
+}
+
+proof fn wrong_sides_are_on_the_right(corners: Corners) {
+  spec a1 = corners.origin
+  spec b1 = corners.next_column
+  spec a2 = corners.next_row
+  spec b2 = corners.fourth
+  spec normal = normal_of(corners)
+  claim is_past_line(b2, b1, a2, :same, a1) == is_right(b2, a2, b1, normal)
+  claim is_past_line(b2, a1, b1, :opposite, a2) == is_right(b2, a1, b1, normal)
+  claim is_past_line(b2, a1, a2, :opposite, b1) == is_right(b2, a2, a1, normal)
+
+  same_measures(b2, b1, a2, a1)
+  same_measures(b2, a1, b1, a2)
+  same_measures(b2, a1, a2, b1)
+  prove cross(between(b1, a2), between(b1, a1)) == normal
+  prove cross(between(a2, a1), between(a2, b1)) == normal
+}
+
+proof fn same_measures(point: Point, start: Point, end: Point, third: Point) {
+  spec line = between(start, end)
+  spec normal = cross(line, between(start, third))
+  spec back = cross(between(end, start), between(end, third))
+  claim is_past_line(point, start, end, :opposite, third) == is_right(point, start, end, normal)
+  claim is_past_line(point, start, end, :opposite, third) == is_right(point, end, start, back)
+  claim is_past_line(point, start, end, :same, third) == is_right(point, end, start, normal)
+
+  spec across = cross(normal, line)
+  spec reach = dot(between(start, point), across)
+  prove dot(across, across) == dot(normal, normal) * distance_squared(start, end)
+  prove dot(back, back) == dot(normal, normal)
+  prove distance_squared(end, start) == distance_squared(start, end)
+  prove dot(normal, cross(line, between(start, point))) == reach
+  prove dot(back, cross(between(end, start), between(end, point))) == reach
+  prove dot(normal, cross(between(end, start), between(end, point))) == -reach
+}
