@@ -6,7 +6,7 @@ import ./geometry {
   Warp, WholeMillimetres, is_longest_edge, is_not_convex, is_warp, lacks_plane, warp_exceeds,
 }
 import ./grids { Grid }
-import ./labels { Label }
+import ./labels { Label, comes_before }
 import ./rotations { Rotation }
 
 pub data Panel {
@@ -150,6 +150,13 @@ pub fn fit(grid: Grid, size_classes: Classes) -> Schedule fails BadShape {
   }
 
   claim if fails BadShape(refusal) { is_true_fault(refusal, grid) }
+
+  // It's the first such panel, row by row.
+  claim if fails BadShape(refusal) {
+    every label: Label {
+      if grid.has_panel(label) and comes_before(label, refusal.panel) { is_pane(label, grid) }
+    }
+  }
 
   var schedule = Schedule { accepted: [], flagged: [] }
   panels = grid.panels()

@@ -1,6 +1,6 @@
 // The grid of corner points. A panel has the label of its corner with the lowest column and row.
 import ./geometry { Corners, Point }
-import ./labels { Label, Ordinal }
+import ./labels { Label, Ordinal, comes_before }
 
 // `columns` and `rows` count corners, so there's one fewer of each of panels.
 pub type Grid {
@@ -122,15 +122,28 @@ pub proof fn neighbours_share_an_edge(grid: Grid, panel: Label, neighbour: Label
   }
 }
 
+spec fn is_row_by_row(panels: [Label]) -> Bool {
+  every later in 0..panels.size {
+    every earlier in 0..later { comes_before(panels[earlier], panels[later]) }
+  }
+}
+
 // Lists the panels row by row.
 pub fn Grid.panels(self) -> List<Label> {
   claim every label: Label {
     result.count_of(label) == if @has_panel(label) { 1 } else { 0 }
   }
 
+  claim is_row_by_row(result)
+
   var panels = List<Label>()
   for row in 1..@rows {
+    invariant is_row_by_row(panels)
+    invariant every label in panels { label.row < row }
+
     for column in 1..@columns {
+      invariant is_row_by_row(panels)
+      invariant every label in panels { comes_before(label, Label { column, row }) }
       invariant every label: Label {
         panels.count_of(label)
           == if (label.row < row and label.column < @columns)

@@ -5,6 +5,11 @@ pub type Ordinal = Int where it >= 1
 
 pub data Label { column: Ordinal, row: Ordinal }
 
+// Whether `a` comes before `b`, going row by row.
+pub spec fn comes_before(a: Label, b: Label) -> Bool {
+  a.row < b.row or (a.row == b.row and a.column < b.column)
+}
+
 // The letters of a column. They're base 26 with no zero, so Z is followed by AA.
 spec fn letters_of(column: Int) -> [u8] {
   claim are_capitals(result)
