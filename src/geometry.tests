@@ -102,3 +102,21 @@ test "the warp is the same whichever way the grid is numbered" (corners: Corners
   transposed = Corners { ..corners, next_column: corners.next_row, next_row: corners.next_column }
   expect transposed.warp() == corners.warp()
 }
+
+type PaneSide = Coordinate where 100 <= it <= 20_000
+type PaneLift = Coordinate where -50 <= it <= 50
+
+test "a warped rectangle passes, but not once two neighbouring labels are swapped" (
+  width: PaneSide,
+  height: PaneSide,
+  lift: PaneLift,
+) {
+  pane = rectangle(width, height, lift)
+  expect pane.has_plane() and pane.is_convex()
+
+  var around = [pane.origin, pane.next_column, pane.fourth, pane.next_row]
+  at = each(0..4)
+  around.swap(at, (at + 1) % 4)
+  [origin, next_column, fourth, next_row] = around
+  expect not Corners { origin, next_column, next_row, fourth }.is_convex()
+}

@@ -33,6 +33,32 @@ proof fn rounded_warp_decides(corners: Corners, warp: Int, limit: Int) {
   claim (warp > limit) == warp_exceeds(corners, limit)
 }
 
+// A harm to rule out: a grid in metres, whose edges are a few units long, never gets a report.
+pub proof fn tiny_panel_has_no_plane(corners: Corners, edge: WholeMillimetres) {
+  require is_longest_edge(corners, edge), edge < 10
+  claim not corners.has_plane()
+
+  spec along = between(corners.origin, corners.next_column)
+  spec up = between(corners.origin, corners.next_row)
+  prove dot(along, along) < tolerance_squared
+  area_is_at_most_the_product(along, up)
+  apart_unless_equal(corners.origin, corners.next_row)
+  prove corners.origin == corners.next_row
+    or is_near_line(corners.next_column, corners.origin, corners.next_row)
+}
+
+proof fn area_is_at_most_the_product(a: Vector, b: Vector) {
+  claim dot(cross(b, a), cross(b, a)) <= dot(a, a) * dot(b, b)
+
+  prove dot(cross(b, a), cross(b, a)) == dot(a, a) * dot(b, b) - dot(a, b) * dot(a, b)
+}
+
+// The opposite harm is to refuse a good roof. A fourth corner may always be at a dome's crown.
+pub proof fn triangle_is_convex(corners: Corners) {
+  require corners.fourth == corners.next_column or corners.fourth == corners.next_row
+  claim corners.is_convex()
+}
+
 proof fn longest_side_decides(corners: Corners) {
   spec a1 = corners.origin
   spec b1 = corners.next_column
