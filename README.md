@@ -1,6 +1,6 @@
 # glazefit
 
-Takes a freeform glass roof as a grid of corner points. It reports how each flat panel is rotated from the building's axes, and flags the panels that are too warped to cold-bend into place. NOTES.md begins with the choices that an engineer should confirm.
+Takes a freeform glass roof as a grid of corner points. It reports how each flat panel is rotated from the building's axes, and flags the panels that are too warped to cold-bend into place.
 
 ## Running it
 Build it with `stet build`, which writes tmp/main. Then:
@@ -59,9 +59,15 @@ A panel that can't be a pane of glass refuses the whole grid, with exit code 2 a
 - past the line through A1 and B1, on the side away from A2, or
 - past the line through A1 and A2, on the side away from B1.
 
-This catches swapped labels. A fourth corner that lies on B1 or A2 passes, as at a dome's crown in the last row.
+This is there to catch swapped labels. A fourth corner that lies on B1 or A2 passes, as at a dome's crown in the last row.
 
 Exactly 10 mm passes both rules, which go by the coordinates as they were read. Only the first such panel, row by row, is named, and "no plane" is tried first.
+
+## Limits
+- The numbering can decide a tapered panel's verdict, since it chooses the fourth corner. A trapezoid with sides of 1400 and 700 mm and a warp of 10 mm has a warp of 20 mm if the grid is numbered from the other end.
+- A swap of labels that leaves every panel convex can go unnoticed.
+- So can a grid in centimetres or inches, which reads as smaller panels with less warp.
+- So can a file that's cut short. One that has lost its whole last row or column reads as a smaller roof, and one that's cut inside its last number reads as another point.
 
 ## What's proved
 These hold for all input, in every run that doesn't crash.
@@ -78,7 +84,8 @@ These hold for all input, in every run that doesn't crash.
 - A panel is flagged if and only if its exact warp exceeds the limit of its class, and that is the class of its longest edge.
 - Its warp, and how far over a flagged panel is, are the exact lengths rounded up to 0.001 mm.
 - Its rotation is the one that was worked out from its own corners. That the working is right is only tested.
-- Fitting gives up only if a panel's first three corners are on one line, and it names such a panel.
+- A grid is refused for its shape exactly when a panel has no plane or isn't convex, by the rules above. The refusal holds the first such panel, row by row, and the rule that it breaks. Putting those into the message is only tested.
+- A panel whose longest edge rounds to less than 10 mm, as in a grid in metres, has no plane. One whose fourth corner lies on B1 or A2 always counts as convex.
 
 **The report**
 - Each panel has exactly one row, in the table for its verdict, and there are no other rows below the headings.
@@ -89,5 +96,6 @@ These hold for all input, in every run that doesn't crash.
 - The angles and the jig rotation, which use floating point. Tests check that they agree, and that they lay the panel on its three corners.
 - The parts of reading that are named above. Generated grids, and generated spellings of a number, have to read back as they were written. Generated notes, extra columns and blank rows are added to both files, which have to read as before, or be refused for a stray quote or a repeated heading.
 - The report as text, including its summary, which columns it has, the `warp/t` column and the order of the rows. On generated roofs and walls, every cell is compared with a simple model's, and each printed rotation has to give its own panel's axes. The two lists are also compared with awk's on a roof of 150,000 panels.
-- The command line, and the wording of the messages.
+- The command line, and the wording of the messages. On generated roofs with squashed and crossed panels, a refusal's whole message is compared with the model's.
+- That swapped labels are caught. Generated rectangles, with some warp, have to be refused once two neighbouring labels are swapped.
 - That the program doesn't crash. That's proved only of a few parts, such as reading a label or a coordinate. Overflow is checked at run time, so it would stop the program and not give a wrong answer.
