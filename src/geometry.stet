@@ -230,9 +230,12 @@ fn Point.is_right_of(self, start: Point, end: Point, normal: Normal) -> Bool {
 
   turn = start.offset_to(end).cross(start.offset_to(self))
   reach = normal.dot(turn.x, turn.y, turn.z)
+
+  // These tie the code's numbers to the claim's vectors.
   spec exact_turn = cross(between(start, end), between(start, self))
   prove turn.x == exact_turn.x and turn.y == exact_turn.y and turn.z == exact_turn.z
   prove reach.value() == dot(Vector { x: normal.x, y: normal.y, z: normal.z }, exact_turn)
+
   if reach.sign() >= 0 { return false }
 
   area_squared = normal.dot(normal.x, normal.y, normal.z)

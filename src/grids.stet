@@ -138,12 +138,9 @@ pub fn Grid.panels(self) -> List<Label> {
 
   var panels = List<Label>()
   for row in 1..@rows {
-    invariant is_row_by_row(panels)
     invariant every label in panels { label.row < row }
 
     for column in 1..@columns {
-      invariant is_row_by_row(panels)
-      invariant every label in panels { comes_before(label, Label { column, row }) }
       invariant every label: Label {
         panels.count_of(label)
           == if (label.row < row and label.column < @columns)

@@ -71,15 +71,12 @@ proof fn longest_side_decides(corners: Corners) {
 
   // A triangle has the same area whichever side is its base.
   prove cross(between(b1, a2), between(b1, a1)) == normal_of(corners)
-  prove is_near_line(a1, b1, a2) == (area_squared < distance_squared(b1, a2) * tolerance_squared)
-  prove is_near_line(b1, a1, a2) == (area_squared < distance_squared(a1, a2) * tolerance_squared)
-  prove is_near_line(a2, a1, b1) == (area_squared < distance_squared(a1, b1) * tolerance_squared)
   apart_unless_equal(a1, b1)
-  prove if a1 == b1 or a1 == a2 or b1 == a2 { area_squared == 0 }
 }
 
 proof fn apart_unless_equal(a: Point, b: Point) { claim a == b or distance_squared(a, b) > 0 }
 
+// What `Point.is_right_of` works out, in exact numbers.
 spec fn is_right(point: Point, start: Point, end: Point, normal: Vector) -> Bool {
   reach = dot(normal, cross(between(start, end), between(start, point)))
   reach < 0
@@ -103,6 +100,7 @@ proof fn wrong_sides_are_on_the_right(corners: Corners) {
   prove cross(between(a2, a1), between(a2, b1)) == normal
 }
 
+// Measuring across the line, as the rule does, agrees with measuring along the normal.
 proof fn same_measures(point: Point, start: Point, end: Point, third: Point) {
   spec line = between(start, end)
   spec normal = cross(line, between(start, third))
@@ -113,9 +111,10 @@ proof fn same_measures(point: Point, start: Point, end: Point, third: Point) {
 
   spec across = cross(normal, line)
   spec reach = dot(between(start, point), across)
+
+  // Both ways of measuring divide by the same length, since the normal is square to the line.
   prove dot(across, across) == dot(normal, normal) * distance_squared(start, end)
   prove dot(back, back) == dot(normal, normal)
-  prove distance_squared(end, start) == distance_squared(start, end)
   prove dot(normal, cross(line, between(start, point))) == reach
   prove dot(back, cross(between(end, start), between(end, point))) == reach
   prove dot(normal, cross(between(end, start), between(end, point))) == -reach
