@@ -1,5 +1,4 @@
 // These tests run the real main on a simulated machine.
-import arrays
 import vectors { vec3 }
 import server/scenarios { CommandResult, run_command, start_command, write_file }
 import ./rotations { Angles, JigRotation }
@@ -224,11 +223,16 @@ fn model_direction(x: i128, y: i128, z: i128) -> V3 {
 
 fn model_dot(a: ModelPoint, b: ModelPoint) -> i128 { a[0] * b[0] + a[1] * b[1] + a[2] * b[2] }
 
+fn model_reversed(way: ModelPoint) -> ModelPoint { [-way[0], -way[1], -way[2]] }
+
 // The way from the line through `start` and `end` to the point, at right angles to the line. To
 // keep its numbers whole, it's multiplied by the line's length squared.
 fn model_across(start: ModelPoint, end: ModelPoint, point: ModelPoint) -> ModelPoint {
   (line, offset) = (model_offset(start, end), model_offset(start, point))
-  arrays.map([0, 1, 2], i => offset[i] * model_dot(line, line) - line[i] * model_dot(line, offset))
+  (scale, along) = (model_dot(line, line), model_dot(line, offset))
+  var across = [i128(0); 3]
+  for i in 0..3 { across[i] = offset[i] * scale - line[i] * along }
+  across
 }
 
 fn model_is_near(start: ModelPoint, end: ModelPoint, point: ModelPoint) -> Bool {
@@ -250,8 +254,8 @@ fn model_refusal(name: Str, around: [ModelPoint; 4]) -> CommandResult? {
   }
 
   if model_is_past(b1, model_across(b1, a2, a1), b2)
-      or model_is_past(a1, arrays.map(model_across(a1, b1, a2), part => -part), b2)
-      or model_is_past(a1, arrays.map(model_across(a1, a2, b1), part => -part), b2) {
+      or model_is_past(a1, model_reversed(model_across(a1, b1, a2)), b2)
+      or model_is_past(a1, model_reversed(model_across(a1, a2, b1)), b2) {
     return not_convex(name)
   }
 
