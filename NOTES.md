@@ -1,16 +1,18 @@
 # Notes
 
 ## Open questions about the spec
-None.
+- A layout "may list none". Does that cover a file with no headings? It's taken not to: such a file is refused, even an empty one, since a layout of one line that lacks its headings would otherwise be ignored.
 
 ## Rules that must always hold
 1. A panel is flagged if and only if its warp exceeds the limit of its size class. Once the coordinates have been read to six places, no rounding lets a panel through, or flags one that is exactly at its limit.
-2. Every panel of the grid is in the report exactly once, as accepted or as flagged.
-3. Every length in whole millimetres falls in exactly one size class, and a panel's class is that of its longest edge.
+2. Every place in the rectangle is counted exactly once: as open if the layout says so, and else as a panel, which is in the report as accepted or as flagged. An opening is never guessed from a missing corner.
+3. Every length in whole millimetres falls in exactly one size class, and a panel's class is that of its longest edge. A triangle's may be its place's diagonal.
 4. A label that is read prints back as the same text, and no two panels share a label.
 5. The three angles and the jig rotation are the same rotation, and it lays a flat panel on its three corners.
 6. Input with a mistake in it gives no report, so nobody orders glass from half of one.
-7. A grid whose corners were all read is refused for its shape exactly when a panel has no plane or isn't convex, and the message names such a panel. README.md gives both rules.
+7. A grid whose corners were all read is refused for its shape exactly when a panel has no plane or a four-sided one isn't convex, and the message names such a panel. README.md gives both rules.
+8. A four-sided panel has the same figures and verdict with any layout as with none.
+9. A triangle's figures come from its own three corners alone. It has a warp of 0, and is accepted.
 
 ## Other rules
 - The thickness changes no verdict. The engineer supplies limits that suit the glass.
@@ -26,10 +28,13 @@ None.
 - Both shape rules are tried on each panel before the next, so a panel that isn't convex is named ahead of a later one that has no plane.
 - A coordinate that's exactly halfway between two millionths of a millimetre is rounded to the even one.
 - A label is read only as it prints, so `a1` and `A01` are refused.
-- A corner that is missing or given twice refuses the grid, and two classes can't share a name.
+- A corner that is given twice refuses the grid, even if no panel uses it, and two classes can't share a name.
 - An option that's given twice takes its last value.
-- Only the first mistake in the input is reported.
-- In both files, a heading's case and the spaces around a cell don't matter, and other columns are ignored. Only a heading that's read can't be given twice.
+- Only the first mistake in the input is reported. A mistake in the classes or in a line of the grid, or a rectangle that's too small or too large, comes before one in the layout.
+- A line of the layout is checked for its label or block, its shape, its `without`, a place that's outside and a place that's listed twice, in that order. A block that's outside is named by its last place, and one that overlaps an earlier line by the first place that they share, row by row.
+- A shape is read only in lower case, and a block has no spaces around its colon. A block may be a single place, as in `B2:B2`.
+- The layout needs its `without` column even if it has no triangles.
+- In every file, a heading's case and the spaces around a cell don't matter, and other columns are ignored. Only a heading that's read can't be given twice.
 - A row with nothing in any cell, such as `,,,`, is skipped.
 - A cell in quotes may have several lines. But if two lines of one row each have enough commas to be a row, the file is refused, since a ditto mark or a stray quote would otherwise hide a corner or a class.
 - Each list in the report goes row by row, and a list with no panels says `none`.
