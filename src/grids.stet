@@ -1,18 +1,15 @@
 // The grid of corner points. A panel has the label of its corner with the lowest column and row.
 import ./geometry { Corners, Point }
 import ./labels { Label, Ordinal, comes_before }
+import ./layouts { Rectangle }
 
-// `columns` and `rows` count corners, so there's one fewer of each of panels.
-pub type Grid {
-  pub readonly columns: Ordinal,
-  pub readonly rows: Ordinal,
-  pub readonly points: Map<Label, Point>,
+pub type Grid { pub readonly rectangle: Rectangle, pub readonly points: Map<Label, Point> }
+  // The corners fill the rectangle, and none is outside it.
+  claim every label: Label { @points.has(label) == is_corner_in(@rectangle, label) }
+
+spec fn is_corner_in(rectangle: Rectangle, label: Label) -> Bool {
+  label.column <= rectangle.columns + 1 and label.row <= rectangle.rows + 1
 }
-  claim @columns >= 2 and @rows >= 2
-  // The corners fill a rectangle, and none is outside it.
-  claim every label: Label {
-    @points.has(label) == (label.column <= @columns and label.row <= @rows)
-  }
 
 pub type Problem = too_small | missing_corner(Label)
 
@@ -31,15 +28,19 @@ spec fn fills_up_to(points: Map<Label, Point>, last: Label) -> Bool {
   }
 }
 
-pub fn Grid.new(take points: Map<Label, Point>) -> Grid {
-  claim if succeeds { identical(result.points, old points) }
+// Whether the rectangle runs to the furthest column and the furthest row that have a corner.
+spec fn is_rectangle_of(points: Map<Label, Point>, rectangle: Rectangle) -> Bool {
+  (every label, _ in points { is_corner_in(rectangle, label) })
+    and (any label, _ in points { label.column == rectangle.columns + 1 })
+    and (any label, _ in points { label.row == rectangle.rows + 1 })
+}
 
-  // Any full rectangle of corners is accepted, and a corner that's called missing really is.
-  claim every last: Label {
-    if last.column >= 2 and last.row >= 2 and fills_up_to(old points, last) { succeeds }
-  }
-
-  claim if fails Problem.missing_corner(label) { not (old points).has(label) }
+pub fn rectangle_of(points: Map<Label, Point>) -> Rectangle {
+  claim if succeeds { is_rectangle_of(points, result) }
+  claim if fails { fails Problem.too_small }
+  claim succeeds
+    == ((any label, _ in points { label.column >= 2 })
+      and (any label, _ in points { label.row >= 2 }))
 
   var columns: Ordinal = 1, rows: Ordinal = 1
   for label, _ in points {
@@ -51,20 +52,34 @@ pub fn Grid.new(take points: Map<Label, Point>) -> Grid {
   }
 
   if columns < 2 or rows < 2 { fail Problem.too_small }
+  Rectangle { columns: columns - 1, rows: rows - 1 }
+}
+
+pub fn Grid.new(take points: Map<Label, Point>) -> Grid {
+  claim if succeeds { identical(result.points, old points) }
+
+  // Any full rectangle of corners is accepted, and a corner that's called missing really is.
+  claim every last: Label {
+    if last.column >= 2 and last.row >= 2 and fills_up_to(old points, last) { succeeds }
+  }
+
+  claim if fails Problem.missing_corner(label) { not (old points).has(label) }
+
+  rectangle = rectangle_of(points)
 
   // This stops at the first gap, so a mistyped label such as A1000000000 costs no time.
-  for row in 0..rows {
+  for row in 0..rectangle.rows + 1 {
     invariant every label: Label {
-      if label.row <= row and label.column <= columns { points.has(label) }
+      if label.row <= row and is_corner_in(rectangle, label) { points.has(label) }
     }
 
-    for column in 0..columns {
+    for column in 0..rectangle.columns + 1 {
       label = Label { column: column + 1, row: row + 1 }
       if not points.has(label) { fail Problem.missing_corner(label) }
     }
   }
 
-  Grid { columns, rows, points }
+  Grid { rectangle, points }
 }
 
 pub fn Grid.has_panel(self, panel: Label) -> Bool {
@@ -74,7 +89,7 @@ pub fn Grid.has_panel(self, panel: Label) -> Bool {
       and panel.row < Int.max_value()
       and @points.has(Label { column: panel.column + 1, row: panel.row + 1 }))
 
-  panel.column < @columns and panel.row < @rows
+  @rectangle.has(panel)
 }
 
 pub fn Grid.corners_of(self, panel: Label) -> Corners {
@@ -101,7 +116,7 @@ pub fn Grid.corners_of(self, panel: Label) -> Corners {
 }
 
 fn Grid.point_at(self, column: Ordinal, row: Ordinal) -> Point {
-  require column <= @columns, row <= @rows
+  require column - 1 <= @rectangle.columns, row - 1 <= @rectangle.rows
   claim never panics
 
   @points.get(Label { column, row }) else panic("a grid has no gaps")
@@ -137,13 +152,13 @@ pub fn Grid.panels(self) -> List<Label> {
   claim is_row_by_row(result)
 
   var panels = List<Label>()
-  for row in 1..@rows {
+  for row in 1..@rectangle.rows + 1 {
     invariant every label in panels { label.row < row }
 
-    for column in 1..@columns {
+    for column in 1..@rectangle.columns + 1 {
       invariant every label: Label {
         panels.count_of(label)
-          == if (label.row < row and label.column < @columns)
+          == if (label.row < row and label.column <= @rectangle.columns)
               or (label.row == row and label.column < column) {
                 1
               } else {

@@ -29,3 +29,8 @@ test "a stray corner far away is refused at once" {
   points[Label { column: Int.max_value(), row: Int.max_value() }] = point(0, 0, 0)
   expect Grid(points) fails Problem.missing_corner(label("C1"))
 }
+
+test "the rectangle runs to the furthest column and the furthest row, wherever they are" {
+  points = Map.of_pairs([(label("E2"), point(0, 0, 0)), (label("B7"), point(0, 0, 0))])
+  expect rectangle_of(points) == Rectangle { columns: 4, rows: 6 }
+}

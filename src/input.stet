@@ -3,7 +3,6 @@ import csv
 import ./classes { Classes, SizeClass }
 import ./coordinates
 import ./geometry { Coordinate, Point }
-import ./grids { Grid }
 import ./labels { Label }
 import ./sheets { Sheet }
 
@@ -62,7 +61,7 @@ fn add_corner(edit points: Map<Label, Point>, row: CornerRow, line: Int) {
   }
 }
 
-pub fn read_grid(text: Str) -> Grid {
+pub fn read_corners(text: Str) -> Map<Label, Point> {
   // A row with a mistake is never skipped.
   claim if succeeds {
     add_corner never failed and Sheet.next never failed and csv.LineReader.decode never failed
@@ -73,7 +72,7 @@ pub fn read_grid(text: Str) -> Grid {
     add_corner(edit points, sheet.decode<CornerRow>(), sheet.line())
   }
 
-  Grid(points)
+  points
 }
 
 pub fn read_classes(text: Str) -> Classes {

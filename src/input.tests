@@ -1,9 +1,12 @@
 import random
+import ./grids { Grid }
 import ./samples { label, point }
 
 const square = "corner,x,y,z\nA1,0,0,0\nB1,1000,0,0\nA2,0,1000,0\nB2,1000,1000,5\n"
 const class_header = "class,max_edge,max_warp\n"
 const three_classes = "class,max_edge,max_warp\nS,1500,12\nM,2500,20\nL,,30\n"
+
+fn read_grid(text: Str) -> Grid { Grid(read_corners(text)) }
 
 fn grid_error(text: Str) -> Text {
   _ = read_grid(text) catch e { return "{e}" }

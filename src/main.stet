@@ -3,6 +3,7 @@ import cli
 import io
 import system
 import ./fitting
+import ./grids { Grid }
 import ./input
 import ./report
 
@@ -34,7 +35,7 @@ fn read_text(file: cli.File) -> Text {
 
 fn fit_files(options: Options) -> fitting.Schedule {
   // The schedule is what `fit` made of the two files that the engineer named.
-  claim before input.read_grid(text) {
+  claim before input.read_corners(text) {
     any read_text(file) returned contents { identical(file, options.grid) and contents == text }
   }
 
@@ -42,10 +43,14 @@ fn fit_files(options: Options) -> fitting.Schedule {
     any read_text(file) returned contents { identical(file, options.classes) and contents == text }
   }
 
+  claim before Grid.new(points) {
+    any input.read_corners(_) returned given { identical(given, points) }
+  }
+
   claim if succeeds {
     any fitting.fit(grid, size_classes) returned schedule {
       identical(schedule, result)
-        and (any input.read_grid(_) returned given { identical(given, grid) })
+        and (any Grid.new(_) returned given { identical(given, grid) })
         and (any input.read_classes(_) returned given { identical(given, size_classes) })
     }
   }
@@ -53,14 +58,15 @@ fn fit_files(options: Options) -> fitting.Schedule {
   claim if fails {
     read_text failed _
       or input.read_classes failed _
-      or input.read_grid failed _
+      or input.read_corners failed _
+      or Grid.new failed _
       or fitting.fit failed _
   }
 
   grid_text = read_text(options.grid)
   classes_text = read_text(options.classes)
   size_classes = input.read_classes(classes_text) catch e { fail bad_input(options.classes, "{e}") }
-  fitting.fit(input.read_grid(grid_text), size_classes) catch e {
+  fitting.fit(Grid(input.read_corners(grid_text)), size_classes) catch e {
     fail bad_input(options.grid, "{e}")
   }
 }
