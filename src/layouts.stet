@@ -8,3 +8,82 @@ pub type Count = Int where 1 <= it < Int.max_value()
 pub data Rectangle { columns: Count, rows: Count }
 
 pub fn Rectangle.has(self, place: Label) -> Bool { place.column <= @columns and place.row <= @rows }
+
+// The places from `first` to `last`, in both directions.
+pub data Block { first: Label, last: Label }
+
+pub spec fn Block.has(self, place: Label) -> Bool {
+  @first.column <= place.column <= @last.column and @first.row <= place.row <= @last.row
+}
+
+pub type Shape = quad | open
+
+// A layout takes memory for every place, and a roof this large can only be a mistyped label.
+const max_places = 10_000_000
+
+// `shapes` goes row by row.
+pub type Layout { pub readonly rectangle: Rectangle, shapes: List<Shape> }
+  claim @shapes.size == @rectangle.columns * @rectangle.rows
+
+pub data TooLarge { rectangle: Rectangle }
+
+pub TooLarge is Shown {
+  fn text(self) -> Text {
+    corner = Label { column: @rectangle.columns + 1, row: @rectangle.rows + 1 }
+    "the rectangle from A1 to {corner} has over {max_places.with_commas()} places, so look for a mistyped label"
+  }
+}
+
+pub type Clash = outside(Label) | twice(Label)
+
+pub Clash is Shown {
+  fn text(self) -> Text {
+    match self {
+      :outside(place) => "place {place} is outside the grid"
+      :twice(place) => "place {place} is listed twice"
+    }
+  }
+}
+
+// A layout that lists nothing yet.
+pub fn Layout.new(rectangle: Rectangle) -> Layout fails TooLarge {
+  claim succeeds == (rectangle.columns * rectangle.rows <= 10_000_000)
+  claim if succeeds {
+    result.rectangle == rectangle and every place: Label { result.shape_at(place) is :quad }
+  }
+
+  if i128(rectangle.columns) * rectangle.rows > max_places { fail TooLarge { rectangle } }
+  Layout { rectangle, shapes: List.filled(rectangle.columns * rectangle.rows, Shape.quad) }
+}
+
+fn Rectangle.position_of(self, place: Label) -> Int {
+  (place.row - 1) * @columns + (place.column - 1)
+}
+
+// A place that isn't listed is a four-sided pane.
+pub fn Layout.shape_at(self, place: Label) -> Shape {
+  if @rectangle.has(place) { @shapes[@rectangle.position_of(place)] } else { :quad }
+}
+
+pub fn Layout.add(edit self, block: Block, shape: Shape) fails Clash {
+  require shape is not :quad
+
+  if not @rectangle.has(block.last) { fail Clash.outside(block.last) }
+  for row in block.first.row..block.last.row + 1 {
+    for column in block.first.column..block.last.column + 1 {
+      place = Label { column, row }
+      if @shape_at(place) is not :quad { fail Clash.twice(place) }
+      @shapes[@rectangle.position_of(place)] = shape
+    }
+  }
+}
+
+pub fn Layout.has_glass(self) -> Bool { @shapes.any(shape => shape is not :open) }
+
+// Reads one place's label, or a block such as C2:D3. One that runs backward is refused.
+pub fn parse_block(text: Str) -> Block? {
+  (start, end) = text.cut(':')
+  (first, last) = (try labels.parse(start), try labels.parse(end else start))
+  if first.column > last.column or first.row > last.row { return none }
+  Block { first, last }
+}
