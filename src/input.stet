@@ -1,17 +1,28 @@
-// Reads the engineer's two CSV files.
+// Reads the engineer's CSV files.
 import csv
 import ./classes { Classes, SizeClass }
 import ./coordinates
 import ./geometry { Coordinate, Point }
 import ./labels { Label }
+import ./layouts { Layout, Rectangle, Shape }
 import ./sheets { Sheet }
 
 data CornerRow { corner: Text, x: Text, y: Text, z: Text }
 CornerRow is csv.Csv
 
+data LayoutRow { panel: Text, shape: Text, without: Text }
+LayoutRow is csv.Csv
+
 pub data BadRow { line: Int, mistake: Mistake }
 
-pub type Mistake = not_a_label(Text) | not_a_coordinate(Text) | repeated_corner(Label)
+pub type Mistake =
+  | not_a_label(Text)
+  | not_a_coordinate(Text)
+  | repeated_corner(Label)
+  | not_a_block(Text)
+  | not_a_shape(Text)
+  | open_with_corner
+  | clash(layouts.Clash)
 
 pub BadRow is Shown {
   fn text(self) -> Text {
@@ -19,10 +30,20 @@ pub BadRow is Shown {
       :not_a_label(cell) => "\"{cell}\" isn't a label such as A1 or AB12"
       :not_a_coordinate(cell) => "\"{cell}\" isn't a number of millimetres from -1e12 to 1e12"
       :repeated_corner(label) => "corner {label} is given twice"
+      :not_a_block(cell) => "\"{cell}\" isn't a label such as C2, or a block such as C2:D3 from its lowest column and row to its highest"
+      :not_a_shape(cell) => "\"{cell}\" isn't a shape, so write open"
+      :open_with_corner => "`without` must be blank for an open place"
+      :clash(clash) => "{clash}"
     }
 
     "{reason}, on line {@line}"
   }
+}
+
+pub data NoGlass {}
+
+pub NoGlass is Shown {
+  fn text(self) -> Text { "every place is open, which leaves no glass" }
 }
 
 fn coordinate(cell: Str, line: Int) -> Coordinate {
@@ -83,4 +104,35 @@ pub fn read_classes(text: Str) -> Classes {
   var sheet = Sheet(text, csv.column_names<SizeClass>()), all = List<SizeClass>()
   while sheet.next() { all.push(sheet.decode<SizeClass>()) }
   Classes(all)
+}
+
+fn shape_of(row: LayoutRow, line: Int) -> Shape {
+  if row.shape != "open" { fail BadRow { line, mistake: :not_a_shape(row.shape) } }
+  if not row.without.is_empty() { fail BadRow { line, mistake: :open_with_corner } }
+  :open
+}
+
+fn add_places(edit layout: Layout, row: LayoutRow, line: Int) {
+  block = layouts.parse_block(row.panel) else fail BadRow { line, mistake: :not_a_block(row.panel) }
+  shape = shape_of(row, line)
+  layout.add(block, shape) catch clash { fail BadRow { line, mistake: :clash(clash) } }
+}
+
+pub fn read_layout(text: Str, rectangle: Rectangle) -> Layout {
+  // A row with a mistake is never skipped.
+  claim if succeeds {
+    add_places never failed and Sheet.next never failed and csv.LineReader.decode never failed
+  }
+
+  columns = csv.column_names<LayoutRow>()
+  var layout = Layout(rectangle), sheet = Sheet(text, columns)
+
+  // A layout may have no rows, so its only line could otherwise be taken for the headings.
+  sheet.require_headings(columns)
+  while sheet.next() {
+    add_places(edit layout, sheet.decode<LayoutRow>(), sheet.line())
+  }
+
+  if not layout.has_glass() { fail NoGlass {} }
+  layout
 }

@@ -230,11 +230,62 @@ test "a mistake in the classes is explained" {
   expect classes_error(class_header + row) == "{reason}, on line 2"
 }
 
+const layout_header = "panel,shape,without\n"
+const four_by_three = Rectangle { columns: 4, rows: 3 }
+
+fn layout_error(text: Str) -> Text {
+  _ = read_layout(text, four_by_three) catch e { return "{e}" }
+  "no error"
+}
+
+test "a layout is read by the same rules as the other files" {
+  text =
+    "\u{feff}Without, note, SHAPE ,panel\r\n,,,\r\n ,\"see\nS-12\", open , \"C2:D3\"\r\n,,open,A1"
+  layout = read_layout(text, four_by_three)
+  expect ["A1", "B1", "C2", "D3"].map(name => layout.shape_at(label(name)))
+    == [:open, :quad, :open, :open]
+  expect layout_error("panel,shape,without,Shape\n") == "two columns have the same name, on line 1"
+  expect layout_error("panel,shape,without,note\nA1,open,,\"\nB1,open,,\"\n")
+    == "a quote on line 2 runs on into what looks like another row (is it a ditto mark?)"
+}
+
+test "a layout may list nothing, but it needs its headings" {
+  expect read_layout(layout_header + each("", ",,\n"), four_by_three) == Layout(four_by_three)
+  expect layout_error(each("", "B1,open,\n", "B1,open,\nC1,open,\n"))
+    == "panel: there's no column with this name, on line 1"
+  expect layout_error("\npanel,shape\nB1,open")
+    == "without: there's no column with this name, on line 2"
+}
+
+test "a mistake in the layout is explained" {
+  not_a_block = "isn't a label such as C2, or a block such as C2:D3 from its lowest column and row to its highest"
+  (row, reason) = each(
+    ("b1,open,", "\"b1\" {not_a_block}"),
+    (",open,", "\"\" {not_a_block}"),
+    ("C1:B2,open,", "\"C1:B2\" {not_a_block}"),
+    ("B1,quad,", `"quad" isn't a shape, so write open`),
+    ("B1,Open,", `"Open" isn't a shape, so write open`),
+    ("B1,,", `"" isn't a shape, so write open`),
+    ("B1,open,B1", "`without` must be blank for an open place"),
+    ("B1,open", "a row has a different number of cells than the header"),
+    ("D1:E1,open,", "place E1 is outside the grid"),
+    ("A2:B3,open,", "place A2 is listed twice"),
+  )
+  expect layout_error("{layout_header}A1:A2,open,\n{row}") == "{reason}, on line 3"
+}
+
+test "a layout has to leave some glass" {
+  expect layout_error(layout_header + "A1:B3,open,\nC1:D3,open,")
+    == "every place is open, which leaves no glass"
+}
+
 // Changes one byte of a valid file, or cuts the file there.
 test "a damaged file is read or refused, and never panics" (position: u8, new_byte: u8?) {
-  var bytes = copy each(square, "{class_header}S,1500,7.5\nL,,12\n").bytes
+  var bytes =
+    copy each(square, "{class_header}S,1500,7.5\nL,,12\n", "{layout_header}C2:D3,open,\n").bytes
   at = Int(position) % bytes.size
   if new_byte is some(byte) { bytes[at] = byte } else { bytes.truncate(at) }
   _ = grid_error(bytes.utf8_lossy())
   _ = classes_error(bytes.utf8_lossy())
+  _ = layout_error(bytes.utf8_lossy())
 }

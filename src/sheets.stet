@@ -16,6 +16,14 @@ pub RunOnQuote is Shown {
   }
 }
 
+pub data MissingHeading { column: Text, line: Int }
+
+pub MissingHeading is Shown {
+  fn text(self) -> Text {
+    "{@column}: there's no column with this name, on line {@line}"
+  }
+}
+
 // To CSV, all that's between two ditto marks is one cell, and the row in it would be lost. So a row
 // may have several lines, as a long note does, but only one with enough cells to be a row itself.
 fn refuse_run_on(row: [Text], line: Int) {
@@ -43,6 +51,15 @@ pub fn Sheet.new(text: Str, columns: [Text]) -> Sheet {
   }
 
   Sheet { reader, rest }
+}
+
+// `decode` notices a missing column too, but only in a file that has a row.
+pub fn Sheet.require_headings(self, columns: [Text]) {
+  for column in columns {
+    if not @reader.names.any(name => name.trim() == column) {
+      fail MissingHeading { column, line: max(@line(), 1) }
+    }
+  }
 }
 
 // Removes the first line from the text, and returns it with its ending.
