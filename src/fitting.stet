@@ -17,7 +17,8 @@ pub data Panel {
   rotation: Rotation,
 }
 
-pub data Schedule { accepted: List<Panel>, flagged: List<Panel> }
+// `open` counts the places with no glass. It's none if there's no layout.
+pub data Schedule { accepted: List<Panel>, flagged: List<Panel>, open: Int? = none }
 
 pub data BadShape { panel: Label, fault: Fault }
 
@@ -158,15 +159,27 @@ pub fn fit(grid: Grid, size_classes: Classes) -> Schedule fails BadShape {
     }
   }
 
-  var schedule = Schedule { accepted: [], flagged: [] }
-  panels = grid.panels()
-  for at, label in panels {
-    invariant every each: Label { times_listed(schedule, each) == panels[..at].count_of(each) }
-    invariant every each in panels[..at] { is_pane(each, grid) }
+  var schedule = Schedule { accepted: [], flagged: [] }, open = 0
+  places = grid.places()
+  for at, label in places {
+    invariant every each: Label {
+      times_listed(schedule, each)
+        == if grid.has_panel(each) { places[..at].count_of(each) } else { 0 }
+    }
+
+    invariant every each in places[..at] {
+      if grid.has_panel(each) { is_pane(each, grid) }
+    }
+
+    if not grid.has_panel(label) {
+      open += 1
+      continue
+    }
 
     panel = measure(label, grid, size_classes)
     if panel.excess() > 0 { schedule.flagged.push(panel) } else { schedule.accepted.push(panel) }
   }
 
+  if grid.layout is not none { schedule.open = open }
   schedule
 }

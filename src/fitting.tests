@@ -1,5 +1,5 @@
 import ./geometry { Coordinate }
-import ./samples { label, level_points, point }
+import ./samples { label, layout_for, level_points, point }
 
 fn two_classes() -> Classes {
   Classes([
@@ -56,4 +56,19 @@ test "the first bad panel is named, row by row, whichever rule it breaks" {
   points[label("C1")] = point(2005, 1000, 0)
   points[label("C2")] = point(1000, 2000, 0)
   expect fit(Grid(points), two_classes()) fails BadShape { panel: label("B1"), fault: :no_plane }
+}
+
+test "an open place is counted and not listed, and no shape rule applies to it" {
+  var points = level_points(4, 3)
+  points[label("A1")] = points[label("B1")]
+  points[label("D3")] = point(0, 0, 500)
+  schedule = fit(Grid(points, layout_for(points, "A1,open,\nB2:C2,open,")), two_classes())
+  expect names(schedule.accepted) == "B1 C1 A2"
+  expect schedule.flagged.is_empty() and schedule.open == 3
+}
+
+test "open places are counted only if there's a layout" {
+  points = level_points(2, 2)
+  expect fit(Grid(points), two_classes()).open is none
+  expect fit(Grid(points, layout_for(points, "")), two_classes()).open == 0
 }

@@ -1,11 +1,23 @@
 // The grid of corner points. A panel has the label of its corner with the lowest column and row.
 import ./geometry { Corners, Point }
 import ./labels { Label, Ordinal, comes_before }
-import ./layouts { Rectangle }
+import ./layouts { Layout, Rectangle, Shape }
 
-pub type Grid { pub readonly rectangle: Rectangle, pub readonly points: Map<Label, Point> }
-  // The corners fill the rectangle, and none is outside it.
-  claim every label: Label { @points.has(label) == is_corner_in(@rectangle, label) }
+// With no layout, every place is a four-sided pane.
+pub type Grid {
+  pub readonly rectangle: Rectangle,
+  pub readonly points: Map<Label, Point>,
+  pub readonly layout: Layout?,
+}
+  claim is_rectangle_of(@points, @rectangle)
+  // Every pane has its corners, so with no layout they fill the rectangle.
+  claim every label: Label {
+    if is_used(@rectangle, @layout, label) { @points.has(label) }
+  }
+
+  claim if @layout is none {
+    every label: Label { @points.has(label) == is_corner_in(@rectangle, label) }
+  }
 
 spec fn is_corner_in(rectangle: Rectangle, label: Label) -> Bool {
   label.column <= rectangle.columns + 1 and label.row <= rectangle.rows + 1
@@ -55,8 +67,31 @@ pub fn rectangle_of(points: Map<Label, Point>) -> Rectangle {
   Rectangle { columns: columns - 1, rows: rows - 1 }
 }
 
-pub fn Grid.new(take points: Map<Label, Point>) -> Grid {
-  claim if succeeds { identical(result.points, old points) }
+fn shape_in(layout: Layout?, place: Label) -> Shape { layout?.shape_at(place) else :quad }
+
+// Whether there's a pane at the place that uses the corner with this label.
+fn pane_uses(rectangle: Rectangle, layout: Layout?, place: Label, label: Label) -> Bool {
+  rectangle.has(place)
+    and layouts.corner_of(place, label) is some(corner)
+    and shape_in(layout, place).uses(corner)
+}
+
+fn is_used(rectangle: Rectangle, layout: Layout?, label: Label) -> Bool {
+  claim result == any place: Label { pane_uses(rectangle, layout, place, label) }
+
+  // Up to four places meet at a corner.
+  Label { column, row } = label
+  (left, above): (Ordinal, Ordinal) = (max(column - 1, 1), max(row - 1, 1))
+  pane_uses(rectangle, layout, label, label)
+    or pane_uses(rectangle, layout, Label { column: left, row }, label)
+    or pane_uses(rectangle, layout, Label { column, row: above }, label)
+    or pane_uses(rectangle, layout, Label { column: left, row: above }, label)
+}
+
+pub fn Grid.new(take points: Map<Label, Point>, take layout: Layout? = none) -> Grid {
+  claim if succeeds {
+    identical(result.points, old points) and result.layout == old layout
+  }
 
   // Any full rectangle of corners is accepted, and a corner that's called missing really is.
   claim every last: Label {
@@ -70,26 +105,33 @@ pub fn Grid.new(take points: Map<Label, Point>) -> Grid {
   // This stops at the first gap, so a mistyped label such as A1000000000 costs no time.
   for row in 0..rectangle.rows + 1 {
     invariant every label: Label {
-      if label.row <= row and is_corner_in(rectangle, label) { points.has(label) }
+      if label.row <= row and is_used(rectangle, layout, label) { points.has(label) }
     }
 
     for column in 0..rectangle.columns + 1 {
       label = Label { column: column + 1, row: row + 1 }
-      if not points.has(label) { fail Problem.missing_corner(label) }
+      if not points.has(label) and is_used(rectangle, layout, label) {
+        fail Problem.missing_corner(label)
+      }
     }
   }
 
-  Grid { rectangle, points }
+  Grid { rectangle, points, layout }
 }
 
-pub fn Grid.has_panel(self, panel: Label) -> Bool {
-  // There's a panel wherever the engineer gave a corner one column and one row further on.
-  claim result
-    == (panel.column < Int.max_value()
-      and panel.row < Int.max_value()
-      and @points.has(Label { column: panel.column + 1, row: panel.row + 1 }))
+pub fn Grid.shape_at(self, place: Label) -> Shape { shape_in(@layout, place) }
 
-  @rectangle.has(panel)
+pub fn Grid.has_panel(self, panel: Label) -> Bool {
+  // With no layout, there's a panel wherever the engineer gave a corner one column and one row
+  // further on.
+  claim if @layout is none {
+    result
+      == (panel.column < Int.max_value()
+        and panel.row < Int.max_value()
+        and @points.has(Label { column: panel.column + 1, row: panel.row + 1 }))
+  }
+
+  @rectangle.has(panel) and @shape_at(panel) is not :open
 }
 
 pub fn Grid.corners_of(self, panel: Label) -> Corners {
@@ -116,10 +158,10 @@ pub fn Grid.corners_of(self, panel: Label) -> Corners {
 }
 
 fn Grid.point_at(self, column: Ordinal, row: Ordinal) -> Point {
-  require column - 1 <= @rectangle.columns, row - 1 <= @rectangle.rows
+  proved require @points.has(Label { column, row })
   claim never panics
 
-  @points.get(Label { column, row }) else panic("a grid has no gaps")
+  @points.get(Label { column, row }) else panic("every pane has its corners")
 }
 
 // A check on `corners_of`: the glass has no gaps, because neighbours share both ends of an edge.
@@ -137,27 +179,27 @@ pub proof fn neighbours_share_an_edge(grid: Grid, panel: Label, neighbour: Label
   }
 }
 
-spec fn is_row_by_row(panels: [Label]) -> Bool {
-  every later in 0..panels.size {
-    every earlier in 0..later { comes_before(panels[earlier], panels[later]) }
+spec fn is_row_by_row(places: [Label]) -> Bool {
+  every later in 0..places.size {
+    every earlier in 0..later { comes_before(places[earlier], places[later]) }
   }
 }
 
-// Lists the panels row by row.
-pub fn Grid.panels(self) -> List<Label> {
+// Lists the places, open or not, row by row.
+pub fn Grid.places(self) -> List<Label> {
   claim every label: Label {
-    result.count_of(label) == if @has_panel(label) { 1 } else { 0 }
+    result.count_of(label) == if @rectangle.has(label) { 1 } else { 0 }
   }
 
   claim is_row_by_row(result)
 
-  var panels = List<Label>()
+  var places = List<Label>()
   for row in 1..@rectangle.rows + 1 {
-    invariant every label in panels { label.row < row }
+    invariant every label in places { label.row < row }
 
     for column in 1..@rectangle.columns + 1 {
       invariant every label: Label {
-        panels.count_of(label)
+        places.count_of(label)
           == if (label.row < row and label.column <= @rectangle.columns)
               or (label.row == row and label.column < column) {
                 1
@@ -166,9 +208,9 @@ pub fn Grid.panels(self) -> List<Label> {
               }
       }
 
-      panels.push(Label { column, row })
+      places.push(Label { column, row })
     }
   }
 
-  panels
+  places
 }

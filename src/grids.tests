@@ -1,4 +1,4 @@
-import ./samples { label, level_points, point }
+import ./samples { label, layout_for, level_points, point }
 
 test "a panel lies between its own corner and the next column and row" {
   grid = Grid(level_points(4, 3))
@@ -33,4 +33,22 @@ test "a stray corner far away is refused at once" {
 test "the rectangle runs to the furthest column and the furthest row, wherever they are" {
   points = Map.of_pairs([(label("E2"), point(0, 0, 0)), (label("B7"), point(0, 0, 0))])
   expect rectangle_of(points) == Rectangle { columns: 4, rows: 6 }
+}
+
+test "a corner may be left out exactly when no pane uses it" {
+  missing = Label { column: each(1..=4), row: each(1..=4) }
+  var points = level_points(4, 4)
+  _ = points.swap_remove(missing)
+  layout = layout_for(points, "A1:B2,open,\nC3,open,")
+  if missing.text() is "A1" | "B1" | "A2" | "B2" | "D4" {
+    expect Grid(points, layout).rectangle == Rectangle { columns: 3, rows: 3 }
+  } else {
+    expect Grid(points, layout) fails Problem.missing_corner(missing)
+  }
+}
+
+test "the first missing corner is named row by row, and not pane by pane" {
+  var points = level_points(4, 3)
+  for name in ["A1", "B2", "D1"] { _ = points.swap_remove(label(name)) }
+  expect Grid(points, layout_for(points, "A1,open,")) fails Problem.missing_corner(label("D1"))
 }

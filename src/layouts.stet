@@ -16,7 +16,23 @@ pub spec fn Block.has(self, place: Label) -> Bool {
   @first.column <= place.column <= @last.column and @first.row <= place.row <= @last.row
 }
 
+// For place A1, these are A1, B1, A2 and B2.
+pub type Corner = origin | next_column | next_row | fourth
+
+// Which of the place's corners has this label, if any.
+pub fn corner_of(place: Label, label: Label) -> Corner? {
+  match (label.column - place.column, label.row - place.row) {
+    (0, 0) => :origin
+    (1, 0) => :next_column
+    (0, 1) => :next_row
+    (1, 1) => :fourth
+    else => none
+  }
+}
+
 pub type Shape = quad | open
+
+pub fn Shape.uses(self, _corner: Corner) -> Bool { self is :quad }
 
 // A layout takes memory for every place, and a roof this large can only be a mistyped label.
 const max_places = 10_000_000

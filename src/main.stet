@@ -43,14 +43,14 @@ fn fit_files(options: Options) -> fitting.Schedule {
     any read_text(file) returned contents { identical(file, options.classes) and contents == text }
   }
 
-  claim before Grid.new(points) {
+  claim before Grid.new(points, _) {
     any input.read_corners(_) returned given { identical(given, points) }
   }
 
   claim if succeeds {
     any fitting.fit(grid, size_classes) returned schedule {
       identical(schedule, result)
-        and (any Grid.new(_) returned given { identical(given, grid) })
+        and (any Grid.new(_, _) returned given { identical(given, grid) })
         and (any input.read_classes(_) returned given { identical(given, size_classes) })
     }
   }

@@ -117,7 +117,7 @@ fn panel_table(panels: [Panel], columns: [Column], thickness: Thickness) -> Text
 }
 
 fn summary(schedule: Schedule, thickness: Thickness) -> Text {
-  Schedule { accepted, flagged } = schedule
+  Schedule { accepted, flagged, .. } = schedule
   panels = (accepted.size + flagged.size).with_noun("panel")
   glass = "{thickness.text().without_trailing_zeros()} mm glass"
   "{panels} of {glass}: {flagged.size.with_commas()} flagged, {accepted.size.with_commas()} accepted\n{legend}\n"

@@ -1,6 +1,9 @@
 // Values that the tests of several modules share.
 import ./geometry { Coordinate, Corners, Point }
+import ./grids
+import ./input
 import ./labels { Label }
+import ./layouts { Layout }
 
 pub fn point(x: Coordinate, y: Coordinate, z: Coordinate) -> Point { Point { x, y, z } }
 
@@ -26,4 +29,9 @@ pub fn level_points(columns: Int, rows: Int) -> Map<Label, Point> {
   }
 
   points
+}
+
+// Reads these lines of a layout, for the rectangle that the points span.
+pub fn layout_for(points: Map<Label, Point>, lines: Str) -> Layout {
+  input.read_layout("panel,shape,without\n{lines}", grids.rectangle_of(points))
 }
