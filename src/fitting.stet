@@ -7,10 +7,12 @@ import ./geometry {
 }
 import ./grids { Grid }
 import ./labels { Label, comes_before }
+import ./layouts { Shape }
 import ./rotations { Rotation }
 
 pub data Panel {
   label: Label,
+  shape: Shape,
   longest_edge: WholeMillimetres,
   class: SizeClass,
   warp: Warp,
@@ -19,6 +21,8 @@ pub data Panel {
 
 // `open` counts the places with no glass. It's none if there's no layout.
 pub data Schedule { accepted: List<Panel>, flagged: List<Panel>, open: Int? = none }
+
+pub fn Schedule.has_layout(self) -> Bool { @open is not none }
 
 pub data BadShape { panel: Label, fault: Fault }
 
@@ -100,6 +104,7 @@ fn measure(label: Label, grid: Grid, size_classes: Classes) -> Panel {
   longest_edge = corners.longest_edge()
   Panel {
     label,
+    shape: grid.shape_at(label),
     longest_edge,
     class: size_classes.all[size_classes.position_for(longest_edge)],
     warp: corners.warp(),

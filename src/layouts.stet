@@ -32,6 +32,15 @@ pub fn corner_of(place: Label, label: Label) -> Corner? {
 
 pub type Shape = quad | open
 
+pub Shape is Shown {
+  fn text(self) -> Text {
+    match self {
+      :quad => "quad"
+      :open => "open"
+    }
+  }
+}
+
 pub fn Shape.uses(self, _corner: Corner) -> Bool { self is :quad }
 
 // A layout takes memory for every place, and a roof this large can only be a mistyped label.

@@ -1,10 +1,11 @@
-// glazefit GRID --classes FILE --thickness MM
+// glazefit GRID --classes FILE --thickness MM [--layout FILE]
 import cli
 import io
 import system
 import ./fitting
 import ./grids { Grid }
 import ./input
+import ./layouts { Layout, Rectangle }
 import ./report
 
 // Reports how each glass panel of a grid sits, and flags those that are too warped to cold-bend.
@@ -13,10 +14,14 @@ data Options {
   grid: cli.File,               // a CSV file with the columns corner, x, y and z, in mm
   classes: cli.File,            // a CSV file with the columns class, max_edge and max_warp, in mm
   thickness: report.Thickness,  // the thickness of the glass
+  layout: cli.File?,            // a CSV file with the columns panel, shape and without
 }
 
 Options is cli.Cli {
-  grid as "GRID", classes as "--classes FILE", thickness as "--thickness MM"
+  grid as "GRID",
+  classes as "--classes FILE",
+  thickness as "--thickness MM",
+  layout as "--layout FILE"
 }
 
 data BadInput { message: Text }
@@ -33,8 +38,18 @@ fn read_text(file: cli.File) -> Text {
   io.read_text(file.path()) catch e { fail BadInput { message: "{e.unquoted()}" } }
 }
 
+fn load_layout(file: cli.File, rectangle: Rectangle, grid_file: cli.File) -> Layout {
+  input.read_layout(read_text(file), rectangle) catch e {
+    match e {
+      BadInput(unreadable) => fail unreadable
+      layouts.TooLarge(_) => fail bad_input(grid_file, "{e}")
+      else => fail bad_input(file, "{e}")
+    }
+  }
+}
+
 fn fit_files(options: Options) -> fitting.Schedule {
-  // The schedule is what `fit` made of the two files that the engineer named.
+  // The schedule is what `fit` made of the files that the engineer named.
   claim before input.read_corners(text) {
     any read_text(file) returned contents { identical(file, options.grid) and contents == text }
   }
@@ -59,6 +74,8 @@ fn fit_files(options: Options) -> fitting.Schedule {
     read_text failed _
       or input.read_classes failed _
       or input.read_corners failed _
+      or grids.rectangle_of failed _
+      or load_layout failed _
       or Grid.new failed _
       or fitting.fit failed _
   }
@@ -66,9 +83,11 @@ fn fit_files(options: Options) -> fitting.Schedule {
   grid_text = read_text(options.grid)
   classes_text = read_text(options.classes)
   size_classes = input.read_classes(classes_text) catch e { fail bad_input(options.classes, "{e}") }
-  fitting.fit(Grid(input.read_corners(grid_text)), size_classes) catch e {
-    fail bad_input(options.grid, "{e}")
-  }
+  points = input.read_corners(grid_text) catch e { fail bad_input(options.grid, "{e}") }
+  rectangle = grids.rectangle_of(points) catch e { fail bad_input(options.grid, "{e}") }
+  var layout: Layout? = none
+  if options.layout is some(file) { layout = load_layout(file, rectangle, options.grid) }
+  fitting.fit(Grid(points, layout), size_classes) catch e { fail bad_input(options.grid, "{e}") }
 }
 
 // Prints the message on standard error, with any control characters escaped, and returns the code.

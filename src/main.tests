@@ -175,6 +175,82 @@ test "a dome's crown may be its last row, but not its first" with scenarios {
   })
 }
 
+// Runs the command on these lines of a grid and of a layout, with the example's classes.
+fn run_layout(corners: [Str], layout: [Str]) -> CommandResult {
+  write_file("roof.csv", "corner,x,y,z\n{corners.join("\n")}\n")
+  write_file("layout.csv", "panel,shape,without\n{layout.join("\n")}\n")
+  run_command("{usual_arguments} --layout layout.csv")
+}
+
+// A report is its summary, the example's legend, and then its lists.
+fn report_of(exit_code: u8, summary: Str, lists: Str) -> CommandResult {
+  legend = example_report.utf8_lossy().lines()[1..4].join("\n")
+  CommandResult { exit_code, stdout: "{summary}\n{legend}\n\n{lists}\n" }
+}
+
+const strip = [
+  "A1,0,0,0", "B1,1200,0,100", "C1,2400,0,150", "D1,3600,0,100",
+  "A2,0,1200,50", "B2,1200,1200,158", "C2,2400,1200,248", "D2,3600,1200,188",
+]
+
+test "an opening has no row, and is counted in the summary" with scenarios {
+  with_example(() => {
+    expect run_layout(strip, ["B1,open,"]) == report_of(
+      0,
+      "2 panels of 8 mm glass: 0 flagged, 2 accepted; 1 left open",
+      """
+        Flagged
+        none
+
+        Accepted
+        panel  class  shape  edge   warp   limit  warp/t    yaw   pitch   roll     jig_w     jig_x      jig_y      jig_z
+        A1     small  quad   1205  7.966  12.000    1.00  0.000  -4.764  2.378  0.998921  0.020730  -0.041550   0.000862
+        C1     small  quad   1204  9.959  12.000    1.24  0.000   2.386  4.665  0.998955  0.040688   0.020803  -0.000847
+        """,
+    )
+  })
+}
+
+test "a mistake in the layout names its file" with scenarios {
+  with_example(() => {
+    expect run_layout(strip, ["C1:D1,open,"])
+      == refusal("layout.csv: place D1 is outside the grid, on line 2")
+    expect run_layout(strip, ["A1:C1,open,"])
+      == refusal("layout.csv: every place is open, which leaves no glass")
+    expect run_command("{usual_arguments} --layout plan.csv")
+      == refusal("plan.csv: no such file or folder")
+  })
+}
+
+test "a mistake in the layout comes before a missing corner, and that before a shape"
+    with scenarios {
+  with_example(() => {
+    // A1 has no plane, and C1 lacks a corner.
+    corners = ["A1,1200,0,100"] + strip[1..7]
+    expect run_layout(corners, ["B1,open,", "B1,open,"])
+      == refusal("layout.csv: place B1 is listed twice, on line 3")
+    expect run_layout(corners, ["B1,open,"]) == refusal("roof.csv: corner D2 is missing")
+    expect run_layout(corners, ["C1,open,"]) == no_plane("A1")
+  })
+}
+
+test "a corner that no pane uses still needs a valid line" with scenarios {
+  with_example(() => {
+    expect run_layout(["A1,0,0,?"] + strip[1..], ["A1,open,"])
+      == refusal(`roof.csv: "?" isn't a number of millimetres from -1e12 to 1e12, on line 2`)
+  })
+}
+
+test "with a layout, a mistyped label is refused before any place is opened" with scenarios {
+  with_example(() => {
+    corners = strip[..] + ["D3333335,0,0,0"]
+    expect run_layout(corners, ["A2:C3333334,open,", "A1,round,"]) == refusal(
+      "roof.csv: the rectangle from A1 to D3333335 has over 10,000,000 places, so look for a mistyped label"
+    )
+    expect run_grid(corners) == refusal("roof.csv: corner A3 is missing")
+  })
+}
+
 test "a reader that goes away is reported as lost output" with scenarios {
   with_example(() => {
     process = start_command(usual_arguments)

@@ -19,6 +19,7 @@ const legend = """
 table Column | heading: Str | align: Align {
   panel      | "panel"      | :left
   class      | "class"      | :left
+  shape      | "shape"      | :left
   edge       | "edge"       | :right
   warp       | "warp"       | :right
   limit      | "limit"      | :right
@@ -44,6 +45,7 @@ fn cell(column: Column, panel: Panel, thickness: Thickness) -> Text {
   match column {
     :panel => panel.label.text()
     :class => panel.class.name
+    :shape => panel.shape.text()
     :edge => "{panel.longest_edge}"
     :warp => panel.warp.text()
     :limit => panel.class.max_warp.text()
@@ -59,8 +61,13 @@ fn cell(column: Column, panel: Panel, thickness: Thickness) -> Text {
   }
 }
 
-const flagged_columns: List<Column> = Column.all.list()
-const accepted_columns: List<Column> = Column.all.filter(column => column != :over)
+fn flagged_columns(has_layout: Bool) -> List<Column> {
+  Column.all.filter(column => has_layout or column != :shape)
+}
+
+fn accepted_columns(has_layout: Bool) -> List<Column> {
+  flagged_columns(has_layout).filter(column => column != :over)
+}
 
 // Whether a cell says what a reader would expect under this heading.
 spec fn says(text: Str, heading: Str, panel: Panel) -> Bool {
@@ -69,6 +76,7 @@ spec fn says(text: Str, heading: Str, panel: Panel) -> Bool {
   match heading {
     "panel" => labels.parse(text) == panel.label
     "class" => text == panel.class.name
+    "shape" => text == panel.shape.text()
     "edge" => text.to_int() == panel.longest_edge
     "warp" => Millimetres.read(text) == panel.warp
     "limit" => Millimetres.read(text) == panel.class.max_warp
@@ -117,10 +125,11 @@ fn panel_table(panels: [Panel], columns: [Column], thickness: Thickness) -> Text
 }
 
 fn summary(schedule: Schedule, thickness: Thickness) -> Text {
-  Schedule { accepted, flagged, .. } = schedule
+  Schedule { accepted, flagged, open } = schedule
   panels = (accepted.size + flagged.size).with_noun("panel")
   glass = "{thickness.text().without_trailing_zeros()} mm glass"
-  "{panels} of {glass}: {flagged.size.with_commas()} flagged, {accepted.size.with_commas()} accepted\n{legend}\n"
+  left_open = if open is some(count) { "; {count.with_commas()} left open" } else { "" }
+  "{panels} of {glass}: {flagged.size.with_commas()} flagged, {accepted.size.with_commas()} accepted{left_open}\n{legend}\n"
 }
 
 pub fn render(schedule: Schedule, thickness: Thickness) -> Text {
@@ -128,13 +137,14 @@ pub fn render(schedule: Schedule, thickness: Thickness) -> Text {
   claim result
     == summary(schedule, thickness)
       + "\nFlagged\n"
-      + panel_table(schedule.flagged, flagged_columns, thickness)
+      + panel_table(schedule.flagged, flagged_columns(schedule.has_layout()), thickness)
       + "\nAccepted\n"
-      + panel_table(schedule.accepted, accepted_columns, thickness)
+      + panel_table(schedule.accepted, accepted_columns(schedule.has_layout()), thickness)
 
   [
     summary(schedule, thickness),
-    "Flagged\n" + panel_table(schedule.flagged, flagged_columns, thickness),
-    "Accepted\n" + panel_table(schedule.accepted, accepted_columns, thickness),
+    "Flagged\n" + panel_table(schedule.flagged, flagged_columns(schedule.has_layout()), thickness),
+    "Accepted\n"
+      + panel_table(schedule.accepted, accepted_columns(schedule.has_layout()), thickness),
   ].join("\n")
 }

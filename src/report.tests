@@ -6,6 +6,7 @@ import ./samples { label }
 fn sample_panel(name: Str, warp: Warp) -> Panel {
   Panel {
     label: label(name),
+    shape: :quad,
     longest_edge: 1200,
     class: SizeClass { name: "small", max_edge: 1500, max_warp: 10 },
     warp,
@@ -33,6 +34,12 @@ test "only the flagged panels have a column for how far over they are" {
     """
 }
 
+test "with a layout, the open places are counted even if there are none" {
+  (open, written) = each((0, "0"), (1, "1"), (1200, "1,200"))
+  expect render(Schedule { accepted: [sample_panel("A1", 4)], flagged: [], open }, 10)
+    .starts_with("1 panel of 10 mm glass: 0 flagged, 1 accepted; {written} left open\n")
+}
+
 test "an empty list says so" {
   text = render(Schedule { accepted: [sample_panel("A1", 4)], flagged: [] }, 10)
   expect text.starts_with("1 panel of 10 mm glass: 0 flagged, 1 accepted\n")
@@ -43,6 +50,7 @@ test "zero has no sign" { expect fixed(each(-0.0, -0.0004, 0.0), 3) == "0.000" }
 
 test "a line break in a class's name can't add a row" {
   class = SizeClass { name: "small\nB7  small", max_edge: none, max_warp: 10 }
-  lines = panel_table([Panel { ..sample_panel("A1", 4), class }], accepted_columns, 8).lines()
+  lines =
+    panel_table([Panel { ..sample_panel("A1", 4), class }], accepted_columns(false), 8).lines()
   expect lines.map(line => line.cut(' ').0) == ["panel", "A1"]
 }

@@ -14,8 +14,14 @@ pub proof fn each_panel_has_one_row(
   label: Label,
 ) {
   claim if fitting.fit(grid, size_classes) returns schedule {
-    times_named(table_rows(schedule.flagged, flagged_columns, thickness)[1..], label)
-        + times_named(table_rows(schedule.accepted, accepted_columns, thickness)[1..], label)
+    times_named(
+      table_rows(schedule.flagged, flagged_columns(schedule.has_layout()), thickness)[1..],
+      label,
+    )
+        + times_named(
+          table_rows(schedule.accepted, accepted_columns(schedule.has_layout()), thickness)[1..],
+          label,
+        )
       == if grid.has_panel(label) { 1 } else { 0 }
   }
 }
