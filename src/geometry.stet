@@ -25,6 +25,17 @@ pub data Point { x: Coordinate, y: Coordinate, z: Coordinate }
 // The corners of a panel. For panel A1, they're A1, B1, A2 and B2.
 pub data Corners { origin: Point, next_column: Point, next_row: Point, fourth: Point }
 
+// Three corners of a place. The base runs along one of its rows, from `start` to `end` in the next
+// column, and the apex is in the other row.
+pub data Triangle { start: Point, end: Point, apex: Point, apex_row: Row }
+
+pub type Row = first | second
+
+// The corners that set the panel's plane and its axes.
+pub fn Corners.first_three(self) -> Triangle {
+  Triangle { start: @origin, end: @next_column, apex: @next_row, apex_row: :second }
+}
+
 type Nanometres = Int where -2_000_000_000_000_000_000 <= it <= 2_000_000_000_000_000_000
 data Offset { x: Nanometres, y: Nanometres, z: Nanometres }
 
@@ -66,6 +77,17 @@ pub spec fn is_longest_edge(corners: Corners, length: Int) -> Bool {
     ),
   )
   rounds_to(longest_squared, length)
+}
+
+pub spec fn is_longest_side(triangle: Triangle, length: Int) -> Bool {
+  Triangle { start, end, apex, .. } = triangle
+  rounds_to(
+    max(
+      distance_squared(start, end),
+      max(distance_squared(end, apex), distance_squared(apex, start)),
+    ),
+    length,
+  )
 }
 
 // Returns the square root, rounded down.
@@ -110,6 +132,20 @@ pub fn Corners.longest_edge(self) -> WholeMillimetres {
   )
 }
 
+fn Triangle.longest_side_squared(self) -> i128 {
+  max(
+    max(@start.squared_distance_to(@end), @start.squared_distance_to(@apex)),
+    @end.squared_distance_to(@apex),
+  )
+}
+
+pub fn Triangle.longest_side(self) -> WholeMillimetres {
+  claim never panics
+  claim is_longest_side(self, result)
+
+  nearest_millimetre(@longest_side_squared())
+}
+
 spec fn normal_of(corners: Corners) -> Vector {
   cross(between(corners.origin, corners.next_column), between(corners.origin, corners.next_row))
 }
@@ -136,14 +172,23 @@ spec fn is_near_line(point: Point, start: Point, end: Point) -> Bool {
   dot(area, area) < 10_000_000 * 10_000_000 * distance_squared(start, end)
 }
 
+pub spec fn spans_no_plane(triangle: Triangle) -> Bool {
+  (a, b, c) = (triangle.start, triangle.end, triangle.apex)
+  a == b
+    or a == c
+    or b == c
+    or is_near_line(a, b, c)
+    or is_near_line(b, a, c)
+    or is_near_line(c, a, b)
+}
+
 pub spec fn lacks_plane(corners: Corners) -> Bool {
-  (a1, b1, a2) = (corners.origin, corners.next_column, corners.next_row)
-  a1 == b1
-    or a1 == a2
-    or b1 == a2
-    or is_near_line(a1, b1, a2)
-    or is_near_line(b1, a1, a2)
-    or is_near_line(a2, a1, b1)
+  spans_no_plane(Triangle {
+    start: corners.origin,
+    end: corners.next_column,
+    apex: corners.next_row,
+    apex_row: :second,
+  })
 }
 
 type Side = same | opposite
@@ -177,10 +222,13 @@ fn Offset.cross(self, other: Offset) -> Normal {
   }
 }
 
+// Seen from the side that this points to, the apex is to the left of the base.
+fn Triangle.normal(self) -> Normal { @start.offset_to(@end).cross(@start.offset_to(@apex)) }
+
 fn Corners.normal(self) -> Normal {
   claim result.x == normal_of(self).x, result.y == normal_of(self).y, result.z == normal_of(self).z
 
-  @origin.offset_to(@next_column).cross(@origin.offset_to(@next_row))
+  @first_three().normal()
 }
 
 fn Normal.dot(self, x: i128, y: i128, z: i128) -> Integer {
@@ -198,29 +246,36 @@ fn Normal.narrow_dot(self, x: i128, y: i128, z: i128) -> i128? {
 
 fn wide_product(a: i128, b: i128) -> Integer { Integer.from_i128(a).mul(Integer.from_i128(b)) }
 
+// False if the corners are on one line.
+pub fn Triangle.has_normal(self) -> Bool { @normal() != Normal { x: 0, y: 0, z: 0 } }
+
 // False if the three corners that set the plane are on one line.
 pub fn Corners.has_normal(self) -> Bool {
   claim result == (dot(normal_of(self), normal_of(self)) > 0)
 
-  @normal() != Normal { x: 0, y: 0, z: 0 }
+  @first_three().has_normal()
 }
 
-// False if the three corners that set the plane are so nearly on one line that it means nothing.
-pub fn Corners.has_plane(self) -> Bool {
-  claim result == not lacks_plane(self)
+// False if the corners are so nearly on one line that their plane means nothing.
+pub fn Triangle.has_plane(self) -> Bool {
+  claim result == not spans_no_plane(self)
   claim if result { @has_normal() }
 
   proof longest_side_decides(self)
 
   // The corner that's nearest to the line through the other two is opposite the longest side. Its
   // distance is |normal| / |side|.
-  side_squared = max(
-    max(@origin.squared_distance_to(@next_column), @origin.squared_distance_to(@next_row)),
-    @next_column.squared_distance_to(@next_row),
-  )
+  side_squared = @longest_side_squared()
   normal = @normal()
   area_squared = normal.dot(normal.x, normal.y, normal.z)
   @has_normal() and area_squared.compare(wide_product(side_squared, tolerance_squared)) >= 0
+}
+
+pub fn Corners.has_plane(self) -> Bool {
+  claim result == not lacks_plane(self)
+  claim if result { @has_normal() }
+
+  @first_three().has_plane()
 }
 
 // Whether the point is more than the tolerance to the right of the line from `start` to `end`, seen
@@ -258,15 +313,17 @@ fn direction(x: i128, y: i128, z: i128) -> Vec3<F64> {
   vec3(F64(x), F64(y), F64(z)).normalize() else panic("a plane's edge and normal aren't 0")
 }
 
-// The panel's own axes: x runs to the next column, z is the normal, and y leans toward the next
-// row. They only become floats here, after the cross product, so even a sliver's are accurate.
-pub fn Corners.axes(self) -> Mat3<F64> {
+// The panel's own axes: x runs along the base, z is square to the plane, and y leans toward the
+// second row. They only become floats here, after the cross product, so even a sliver's are
+// accurate.
+pub fn Triangle.axes(self) -> Mat3<F64> {
   require @has_normal()
 
-  edge = @origin.offset_to(@next_column)
+  edge = @start.offset_to(@end)
   normal = @normal()
+  sign = if @apex_row is :second { 1 } else { -1 }
   x = direction(edge.x, edge.y, edge.z)
-  z = direction(normal.x, normal.y, normal.z)
+  z = direction(sign * normal.x, sign * normal.y, sign * normal.z)
   Mat3 { x, y: z.cross(x), z }
 }
 

@@ -120,3 +120,16 @@ test "a warped rectangle passes, but not once two neighbouring labels are swappe
   [origin, next_column, fourth, next_row] = around
   expect not Corners { origin, next_column, next_row, fourth }.is_convex()
 }
+
+test "any of a triangle's sides may be its longest" {
+  around = [point(0, 0, 0), point(300, 0, 0), point(0, 0, 400)]
+  turn = each(0..3)
+  triangle = Triangle {
+    start: around[turn],
+    end: around[(turn + 1) % 3],
+    apex: around[(turn + 2) % 3],
+    apex_row: each(Row.all),
+  }
+
+  expect triangle.longest_side() == 500
+}

@@ -1,6 +1,6 @@
 // How a panel sits: the rotation that takes the building's axes to the panel's own.
 import extra/space { Quat }
-import ./geometry { Corners }
+import ./geometry { Corners, Triangle }
 
 // In degrees: turn about z by the yaw, then about the turned y by the pitch, and then about the
 // turned x by the roll.
@@ -14,7 +14,13 @@ pub data Rotation { angles: Angles, jig: JigRotation }
 pub fn of_panel(corners: Corners) -> Rotation {
   require corners.has_normal()
 
-  turn = Quat.from_mat3(corners.axes()) else panic("a panel's axes are at right angles")
+  of_triangle(corners.first_three())
+}
+
+pub fn of_triangle(triangle: Triangle) -> Rotation {
+  require triangle.has_normal()
+
+  turn = Quat.from_mat3(triangle.axes()) else panic("a panel's axes are at right angles")
   (yaw, pitch, roll) = turn.to_euler(:zyx)
   [x, y, z, w] = turn.parts
   sign = if w < 0.0 { -1.0 } else { 1.0 }

@@ -9,14 +9,21 @@ fn toward(from: Point, to: Point) -> V3 {
 }
 
 fn check_lies_on_its_corners(corners: Corners) {
-  Rotation { angles, jig } = of_panel(corners)
+  check_axes(
+    of_panel(corners),
+    along: toward(corners.origin, corners.next_column),
+    to_next_row: toward(corners.origin, corners.next_row),
+  )
+}
+
+fn check_axes(rotation: Rotation, along: V3, to_next_row: V3) {
+  Rotation { angles, jig } = rotation
   (x, y, z) = (vec3(1.0, 0.0, 0.0), vec3(0.0, 1.0, 0.0), vec3(0.0, 0.0, 1.0))
   for axis in [x, y, z] {
     expect (turn_by_angles(angles, axis) - turn_by_jig(jig, axis)).length() < 1e-9
   }
 
-  to_next_row = toward(corners.origin, corners.next_row)
-  expect (turn_by_jig(jig, x) - toward(corners.origin, corners.next_column)).length() < 1e-9
+  expect (turn_by_jig(jig, x) - along).length() < 1e-9
   expect turn_by_jig(jig, z).dot(to_next_row).abs() < 1e-9
   expect turn_by_jig(jig, y).dot(to_next_row) > -1e-9
   expect jig.w >= 0.0
@@ -68,4 +75,11 @@ test "both forms lay a flat panel on its three corners" (corners: Corners) {
 test "a vertical first edge gives no roll, whichever way the panel faces" (next_row: Point) {
   corners = spanning(point(0, 0, each(3000, -3000)), next_row)
   if corners.has_normal() { expect of_panel(corners).angles.roll == 0.0 }
+}
+
+test "both forms lay a triangle on its corners, with y toward the second row" (triangle: Triangle) {
+  if not triangle.has_normal() { return }
+  Triangle { start, end, apex, apex_row } = triangle
+  to_next_row = if apex_row is :second { toward(start, apex) } else { toward(apex, start) }
+  check_axes(of_triangle(triangle), along: toward(start, end), to_next_row: to_next_row)
 }

@@ -59,19 +59,20 @@ pub proof fn triangle_is_convex(corners: Corners) {
   claim corners.is_convex()
 }
 
-proof fn longest_side_decides(corners: Corners) {
-  spec a1 = corners.origin
-  spec b1 = corners.next_column
-  spec a2 = corners.next_row
-  spec area_squared = dot(normal_of(corners), normal_of(corners))
+proof fn longest_side_decides(triangle: Triangle) {
+  spec a = triangle.start
+  spec b = triangle.end
+  spec c = triangle.apex
+  spec normal = cross(between(a, b), between(a, c))
+  spec area_squared = dot(normal, normal)
   spec side_squared =
-    max(max(distance_squared(a1, b1), distance_squared(a1, a2)), distance_squared(b1, a2))
-  claim lacks_plane(corners)
+    max(max(distance_squared(a, b), distance_squared(a, c)), distance_squared(b, c))
+  claim spans_no_plane(triangle)
     == (area_squared <= 0 or area_squared < side_squared * tolerance_squared)
 
   // A triangle has the same area whichever side is its base.
-  prove cross(between(b1, a2), between(b1, a1)) == normal_of(corners)
-  apart_unless_equal(a1, b1)
+  prove cross(between(b, c), between(b, a)) == normal
+  apart_unless_equal(a, b)
 }
 
 proof fn apart_unless_equal(a: Point, b: Point) { claim a == b or distance_squared(a, b) > 0 }
