@@ -3,7 +3,8 @@ part proofs/fitting
 
 import ./classes { Classes, SizeClass }
 import ./geometry {
-  Warp, WholeMillimetres, is_longest_edge, is_not_convex, is_warp, lacks_plane, warp_exceeds,
+  Warp, WholeMillimetres, is_longest_edge, is_longest_side, is_not_convex, is_warp, lacks_plane,
+  spans_no_plane, warp_exceeds,
 }
 import ./grids { Grid }
 import ./labels { Label, comes_before }
@@ -45,46 +46,60 @@ pub fn Panel.excess(self) -> geometry.Millimetres { @warp - @class.max_warp }
 // Whether the panel is in the grid, with the class that its longest edge falls in.
 spec fn is_classed(panel: Panel, grid: Grid, size_classes: Classes) -> Bool {
   grid.has_panel(panel.label)
-    and is_longest_edge(grid.corners_of(panel.label), panel.longest_edge)
+    and (match grid.outline_of(panel.label) {
+      :quad(corners) => is_longest_edge(corners, panel.longest_edge)
+      :triangle(triangle) => is_longest_side(triangle, panel.longest_edge)
+    })
     and any position, class in size_classes.all {
       class == panel.class and size_classes.covers(position, panel.longest_edge)
     }
 }
 
-// This goes by the grid's own points, and not by the rounded warp that the panel holds.
+// This goes by the grid's own points, and not by the rounded warp that the panel holds. A triangle
+// is never over its limit.
 spec fn is_over_limit(panel: Panel, grid: Grid) -> Bool {
   grid.has_panel(panel.label)
-    and warp_exceeds(grid.corners_of(panel.label), panel.class.max_warp.units)
+    and grid.outline_of(panel.label) is :quad(corners)
+    and warp_exceeds(corners, panel.class.max_warp.units)
 }
 
-// Whether the panel holds the warp and the rotation of its own four corners.
+// Whether the panel holds its own shape, and the warp and the rotation of its own corners.
 spec fn is_measured(panel: Panel, grid: Grid) -> Bool {
   grid.has_panel(panel.label)
-    and grid.corners_of(panel.label).has_normal()
-    and is_warp(grid.corners_of(panel.label), panel.warp.units)
-    and identical(panel.rotation, rotations.of_panel(grid.corners_of(panel.label)))
+    and panel.shape == grid.shape_at(panel.label)
+    and match grid.outline_of(panel.label) {
+      :quad(corners) => corners.has_normal()
+        and is_warp(corners, panel.warp.units)
+        and identical(panel.rotation, rotations.of_panel(corners))
+      :triangle(triangle) => triangle.has_normal()
+        and panel.warp == 0
+        and identical(panel.rotation, rotations.of_triangle(triangle))
+    }
 }
 
 // Whether the excess is the least by which the limit would have to rise for the panel to pass.
 spec fn has_true_excess(panel: Panel, grid: Grid) -> Bool {
   grid.has_panel(panel.label)
     and panel.excess() > 0
-    and is_warp(grid.corners_of(panel.label), panel.class.max_warp.units + panel.excess().units)
+    and grid.outline_of(panel.label) is :quad(corners)
+    and is_warp(corners, panel.class.max_warp.units + panel.excess().units)
 }
 
-// Whether the panel is in the grid, and breaks neither of the rules for its shape.
+// Whether the panel is in the grid, and breaks none of the rules for its shape.
 spec fn is_pane(label: Label, grid: Grid) -> Bool {
-  grid.has_panel(label)
-    and not lacks_plane(grid.corners_of(label))
-    and not is_not_convex(grid.corners_of(label))
+  grid.has_panel(label) and match grid.outline_of(label) {
+    :quad(corners) => not lacks_plane(corners) and not is_not_convex(corners)
+    :triangle(triangle) => not spans_no_plane(triangle)
+  }
 }
 
 // Whether the panel breaks the rule that it's refused for. Having no plane comes first.
 spec fn is_true_fault(refusal: BadShape, grid: Grid) -> Bool {
-  grid.has_panel(refusal.panel) and match refusal.fault {
-    :no_plane => lacks_plane(grid.corners_of(refusal.panel))
-    :not_convex => is_not_convex(grid.corners_of(refusal.panel))
-      and not lacks_plane(grid.corners_of(refusal.panel))
+  grid.has_panel(refusal.panel) and match (grid.outline_of(refusal.panel), refusal.fault) {
+    (:quad(corners), :no_plane) => lacks_plane(corners)
+    (:quad(corners), :not_convex) => is_not_convex(corners) and not lacks_plane(corners)
+    (:triangle(triangle), :no_plane) => spans_no_plane(triangle)
+    (:triangle(_), :not_convex) => false
   }
 }
 
@@ -98,17 +113,27 @@ fn measure(label: Label, grid: Grid, size_classes: Classes) -> Panel {
 
   claim if succeeds { (result.excess() > 0) == is_over_limit(result, grid) }
 
-  corners = grid.corners_of(label)
-  if not corners.has_plane() { fail BadShape { panel: label, fault: :no_plane } }
-  if not corners.is_convex() { fail BadShape { panel: label, fault: :not_convex } }
-  longest_edge = corners.longest_edge()
+  (longest_edge, warp, rotation): (WholeMillimetres, Warp, Rotation) = match grid.outline_of(
+    label
+  ) {
+    :quad(corners) => {
+      if not corners.has_plane() { fail BadShape { panel: label, fault: :no_plane } }
+      if not corners.is_convex() { fail BadShape { panel: label, fault: :not_convex } }
+      (corners.longest_edge(), corners.warp(), rotations.of_panel(corners))
+    }
+    :triangle(triangle) => {
+      if not triangle.has_plane() { fail BadShape { panel: label, fault: :no_plane } }
+      (triangle.longest_side(), 0, rotations.of_triangle(triangle))
+    }
+  }
+
   Panel {
     label,
     shape: grid.shape_at(label),
     longest_edge,
     class: size_classes.all[size_classes.position_for(longest_edge)],
-    warp: corners.warp(),
-    rotation: rotations.of_panel(corners),
+    warp,
+    rotation,
   }
 }
 

@@ -1,4 +1,4 @@
-import ./geometry { Coordinate }
+import ./geometry { Coordinate, Point }
 import ./samples { label, layout_for, level_points, point }
 
 fn two_classes() -> Classes {
@@ -71,4 +71,28 @@ test "open places are counted only if there's a layout" {
   points = level_points(2, 2)
   expect fit(Grid(points), two_classes()).open is none
   expect fit(Grid(points, layout_for(points, "")), two_classes()).open == 0
+}
+
+test "all four triangles of a flat parallelogram have its rotation" {
+  points = Map.of_pairs([
+    (label("A1"), point(100, 200, 300)),
+    (label("B1"), point(900, 300, 100)),
+    (label("A2"), point(-200, -600, 500)),
+    (label("B2"), point(600, -500, 300)),
+  ])
+  layout = layout_for(points, "A1,triangle,{each("A1", "B1", "A2", "B2")}")
+  expect fit(Grid(points, layout), two_classes()).accepted[0].rotation
+    == fit(Grid(points), two_classes()).accepted[0].rotation
+}
+
+test "the corner that a triangle is without changes nothing, wherever it is" (moved: Point) {
+  without = each("A1", "B1", "A2", "B2")
+  var points = level_points(2, 2)
+  layout = layout_for(points, "A1,triangle,{without}")
+  _ = points.swap_remove(label(without))
+  schedule = fit(Grid(points, layout), two_classes())
+  expect schedule.accepted.map(panel => (panel.longest_edge, panel.class.name)) == [(1414, "large")]
+
+  points[label(without)] = moved
+  expect fit(Grid(points, layout), two_classes()) == schedule
 }

@@ -31,6 +31,8 @@ pub data Triangle { start: Point, end: Point, apex: Point, apex_row: Row }
 
 pub type Row = first | second
 
+pub type Outline = quad(Corners) | triangle(Triangle)
+
 // The corners that set the panel's plane and its axes.
 pub fn Corners.first_three(self) -> Triangle {
   Triangle { start: @origin, end: @next_column, apex: @next_row, apex_row: :second }

@@ -1,7 +1,7 @@
 // The grid of corner points. A panel has the label of its corner with the lowest column and row.
-import ./geometry { Corners, Point }
+import ./geometry { Corners, Outline, Point, Triangle }
 import ./labels { Label, Ordinal, comes_before }
-import ./layouts { Layout, Rectangle, Shape }
+import ./layouts { Corner, Layout, Rectangle, Shape }
 
 // With no layout, every place is a four-sided pane.
 pub type Grid {
@@ -135,7 +135,7 @@ pub fn Grid.has_panel(self, panel: Label) -> Bool {
 }
 
 pub fn Grid.corners_of(self, panel: Label) -> Corners {
-  require @has_panel(panel)
+  require @has_panel(panel), @shape_at(panel) is :quad
 
   // These are the points that the engineer gave, so for panel A1 they're A1, B1, A2 and B2.
   claim every label, point in @points {
@@ -157,6 +157,35 @@ pub fn Grid.corners_of(self, panel: Label) -> Corners {
   }
 }
 
+fn Grid.triangle_of(self, panel: Label, without: Corner) -> Triangle {
+  require @has_panel(panel), @shape_at(panel) == :triangle(without)
+
+  Label { column, row } = panel
+  (base, apex): (Ordinal, Label) = match without {
+    :origin => (row + 1, Label { column: column + 1, row })
+    :next_column => (row + 1, Label { column, row })
+    :next_row => (row, Label { column: column + 1, row: row + 1 })
+    :fourth => (row, Label { column, row: row + 1 })
+  }
+
+  Triangle {
+    start: @point_at(column, base),
+    end: @point_at(column + 1, base),
+    apex: @point_at(apex.column, apex.row),
+    apex_row: if apex.row == row { :first } else { :second },
+  }
+}
+
+pub fn Grid.outline_of(self, panel: Label) -> Outline {
+  require @has_panel(panel)
+
+  match @shape_at(panel) {
+    :quad => :quad(@corners_of(panel))
+    :triangle(without) => :triangle(@triangle_of(panel, without))
+    :open => panic("an open place isn't a panel")
+  }
+}
+
 fn Grid.point_at(self, column: Ordinal, row: Ordinal) -> Point {
   proved require @points.has(Label { column, row })
   claim never panics
@@ -167,6 +196,7 @@ fn Grid.point_at(self, column: Ordinal, row: Ordinal) -> Point {
 // A check on `corners_of`: the glass has no gaps, because neighbours share both ends of an edge.
 pub proof fn neighbours_share_an_edge(grid: Grid, panel: Label, neighbour: Label) {
   require grid.has_panel(panel), grid.has_panel(neighbour)
+  require grid.shape_at(panel) is :quad, grid.shape_at(neighbour) is :quad
 
   spec near = grid.corners_of(panel)
   spec far = grid.corners_of(neighbour)

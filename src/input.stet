@@ -22,6 +22,7 @@ pub type Mistake =
   | not_a_block(Text)
   | not_a_shape(Text)
   | open_with_corner
+  | not_a_corner(cell: Text, place: Label)
   | clash(layouts.Clash)
 
 pub BadRow is Shown {
@@ -31,8 +32,10 @@ pub BadRow is Shown {
       :not_a_coordinate(cell) => "\"{cell}\" isn't a number of millimetres from -1e12 to 1e12"
       :repeated_corner(label) => "corner {label} is given twice"
       :not_a_block(cell) => "\"{cell}\" isn't a label such as C2, or a block such as C2:D3 from its lowest column and row to its highest"
-      :not_a_shape(cell) => "\"{cell}\" isn't a shape, so write open"
+      :not_a_shape(cell) => "\"{cell}\" isn't a shape, so write open or triangle"
       :open_with_corner => "`without` must be blank for an open place"
+      :not_a_corner(cell, place) =>
+        "`without` must be a corner of place {place}, and \"{cell}\" isn't"
       :clash(clash) => "{clash}"
     }
 
@@ -106,15 +109,26 @@ pub fn read_classes(text: Str) -> Classes {
   Classes(all)
 }
 
-fn shape_of(row: LayoutRow, line: Int) -> Shape {
-  if row.shape != "open" { fail BadRow { line, mistake: :not_a_shape(row.shape) } }
-  if not row.without.is_empty() { fail BadRow { line, mistake: :open_with_corner } }
-  :open
+// `first` is the row's first place, which is the one that `without` refers to.
+fn shape_of(row: LayoutRow, first: Label, line: Int) -> Shape {
+  match row.shape {
+    "open" if row.without.is_empty() => :open
+    "open" => fail BadRow { line, mistake: :open_with_corner }
+    "triangle" => {
+      if labels.parse(row.without) is some(label)
+          and layouts.corner_of(first, label) is some(corner) {
+        return :triangle(corner)
+      }
+
+      fail BadRow { line, mistake: :not_a_corner(row.without, first) }
+    }
+    else => fail BadRow { line, mistake: :not_a_shape(row.shape) }
+  }
 }
 
 fn add_places(edit layout: Layout, row: LayoutRow, line: Int) {
   block = layouts.parse_block(row.panel) else fail BadRow { line, mistake: :not_a_block(row.panel) }
-  shape = shape_of(row, line)
+  shape = shape_of(row, block.first, line)
   layout.add(block, shape) catch clash { fail BadRow { line, mistake: :clash(clash) } }
 }
 

@@ -263,10 +263,15 @@ test "a mistake in the layout is explained" {
     ("b1,open,", "\"b1\" {not_a_block}"),
     (",open,", "\"\" {not_a_block}"),
     ("C1:B2,open,", "\"C1:B2\" {not_a_block}"),
-    ("B1,quad,", `"quad" isn't a shape, so write open`),
-    ("B1,Open,", `"Open" isn't a shape, so write open`),
-    ("B1,,", `"" isn't a shape, so write open`),
+    ("B1,quad,", `"quad" isn't a shape, so write open or triangle`),
+    ("B1,Open,", `"Open" isn't a shape, so write open or triangle`),
+    ("B1,,", `"" isn't a shape, so write open or triangle`),
     ("B1,open,B1", "`without` must be blank for an open place"),
+    ("B1,triangle,", "`without` must be a corner of place B1, and \"\" isn't"),
+    ("B1,triangle,c1", "`without` must be a corner of place B1, and \"c1\" isn't"),
+    ("B1,triangle,A1", "`without` must be a corner of place B1, and \"A1\" isn't"),
+    ("B1:C2,triangle,D3", "`without` must be a corner of place B1, and \"D3\" isn't"),
+    ("A2,triangle,A2", "place A2 is listed twice"),
     ("B1,open", "a row has a different number of cells than the header"),
     ("D1:E1,open,", "place E1 is outside the grid"),
     ("A2:B3,open,", "place A2 is listed twice"),
@@ -281,8 +286,11 @@ test "a layout has to leave some glass" {
 
 // Changes one byte of a valid file, or cuts the file there.
 test "a damaged file is read or refused, and never panics" (position: u8, new_byte: u8?) {
-  var bytes =
-    copy each(square, "{class_header}S,1500,7.5\nL,,12\n", "{layout_header}C2:D3,open,\n").bytes
+  var bytes = copy each(
+    square,
+    "{class_header}S,1500,7.5\nL,,12\n",
+    "{layout_header}C2:D3,open,\nA1:B1,triangle,B1\n",
+  ).bytes
   at = Int(position) % bytes.size
   if new_byte is some(byte) { bytes[at] = byte } else { bytes.truncate(at) }
   _ = grid_error(bytes.utf8_lossy())

@@ -30,18 +30,25 @@ pub fn corner_of(place: Label, label: Label) -> Corner? {
   }
 }
 
-pub type Shape = quad | open
+pub type Shape = quad | triangle(without: Corner) | open
 
 pub Shape is Shown {
   fn text(self) -> Text {
     match self {
       :quad => "quad"
+      :triangle(_) => "triangle"
       :open => "open"
     }
   }
 }
 
-pub fn Shape.uses(self, _corner: Corner) -> Bool { self is :quad }
+pub fn Shape.uses(self, corner: Corner) -> Bool {
+  match self {
+    :quad => true
+    :triangle(without) => corner != without
+    :open => false
+  }
+}
 
 // A layout takes memory for every place, and a roof this large can only be a mistyped label.
 const max_places = 10_000_000

@@ -9,7 +9,8 @@ pub proof fn overwarped_panel_is_flagged(
   edge: WholeMillimetres,
   position: Int,
 ) {
-  require grid.has_panel(label), is_longest_edge(grid.corners_of(label), edge)
+  require grid.has_panel(label), grid.shape_at(label) is :quad
+  require is_longest_edge(grid.corners_of(label), edge)
   require size_classes.covers(position, edge)
   require warp_exceeds(grid.corners_of(label), size_classes.all[position].max_warp.units)
   claim if fit(grid, size_classes) returns schedule {
