@@ -279,6 +279,41 @@ test "a mistake in the layout is explained" {
   expect layout_error("{layout_header}A1:A2,open,\n{row}") == "{reason}, on line 3"
 }
 
+type Position = Int where 1 <= it <= 5
+type Step = Int where 0 <= it <= 1
+
+// `without` is how many columns and rows the unused corner is from its place, for a triangle.
+data Listing { column: Position, row: Position, width: Step, height: Step, without: (Step, Step)? }
+
+type Listings = List<Listing> where it.size <= 4
+
+test "blocks read the same as a line for each of their places" (listings: Listings) {
+  var blocks = layout_header + "", singles = layout_header + ""
+  for listing in listings {
+    Listing { column, row, width, height, without } = listing
+    last = Label { column: column + width, row: row + height }
+    blocks.add("{Label { column, row }}:{last},{shape_cells(column, row, without)}\n")
+    for r in row..=last.row {
+      for c in column..=last.column {
+        singles.add("{Label { column: c, row: r }},{shape_cells(c, r, without)}\n")
+      }
+    }
+  }
+
+  rectangle = Rectangle { columns: 5, rows: 5 }
+  places = singles.lines()[1..].map(line => label(line.cut(',').0))
+  if Set.of(places).size < places.size or places.any(place => max(place.column, place.row) > 5) {
+    expect read_layout(each(blocks, singles), rectangle) fails BadRow { mistake: :clash(_), .. }
+  } else {
+    expect read_layout(blocks, rectangle) == read_layout(singles, rectangle)
+  }
+}
+
+fn shape_cells(column: Int, row: Int, without: (Step, Step)?) -> Text {
+  (right, down) = without else return "open,"
+  "triangle,{Label { column: column + right, row: row + down }}"
+}
+
 test "a layout has to leave some glass" {
   expect layout_error(layout_header + "A1:B3,open,\nC1:D3,open,")
     == "every place is open, which leaves no glass"

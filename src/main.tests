@@ -417,12 +417,18 @@ fn model_is_past(start: ModelPoint, toward: ModelPoint, point: ModelPoint) -> Bo
   reach > 0 and reach * reach > 100 * model_dot(toward, toward)
 }
 
+fn model_lacks_plane(a: ModelPoint, b: ModelPoint, c: ModelPoint) -> Bool {
+  a == b
+    or a == c
+    or b == c
+    or model_is_near(b, c, a)
+    or model_is_near(a, c, b)
+    or model_is_near(a, b, c)
+}
+
 fn model_refusal(name: Str, around: [ModelPoint; 4]) -> CommandResult? {
   [a1, b1, b2, a2] = around
-  if a1 == b1 or a1 == a2 or b1 == a2 { return no_plane(name) }
-  if model_is_near(b1, a2, a1) or model_is_near(a1, a2, b1) or model_is_near(a1, b1, a2) {
-    return no_plane(name)
-  }
+  if model_lacks_plane(a1, b1, a2) { return no_plane(name) }
 
   if model_is_past(b1, model_across(b1, a2, a1), b2)
       or model_is_past(a1, model_reversed(model_across(a1, b1, a2)), b2)
@@ -433,16 +439,47 @@ fn model_refusal(name: Str, around: [ModelPoint; 4]) -> CommandResult? {
   none
 }
 
-fn model_row(
+// What a layout may say of a place. `unused` counts around it, so for A1 it's A1, B1, B2 and A2.
+type Turn = Int where 0 <= it <= 3
+type ModelPlace = quad | open | triangle(unused: Turn)
+
+// `keeps_unused` says whether the grid gives the corners that no pane uses.
+data ModelLayout { places: [[ModelPlace; 3]; 3], keeps_unused: Bool }
+
+// The small class's limit, and then the large one's.
+data Limits { small: Limit, large: Limit }
+
+fn model_class(outline: [ModelPoint], limits: Limits) -> (Str, F64, Limit) {
+  var edge = 0.0
+  for i, corner in outline {
+    edge = max(edge, model_length(corner, outline[(i + 1) % outline.size]).round())
+  }
+
+  if edge <= 1020.0 { ("small", edge, limits.small) } else { ("large", edge, limits.large) }
+}
+
+fn model_triangle_row(
   name: Str,
   around: [ModelPoint; 4],
-  small_limit: Limit,
-  large_limit: Limit,
+  unused: Turn,
+  limits: Limits,
 ) -> ModelRow {
-  edge = [0, 1, 2, 3]
-    .map(i => model_length(around[i], around[(i + 1) % 4]).round())
-    .sorted_by(length => length)[3]
-  (class, limit) = if edge <= 1020.0 { ("small", small_limit) } else { ("large", large_limit) }
+  [a1, b1, b2, a2] = around
+  (class, edge, limit) = model_class([1, 2, 3].map(i => around[(unused + i) % 4]), limits)
+  ([x, y, z], [ux, uy, uz]) = match unused {
+    0 => (model_offset(a2, b2), model_reversed(model_across(a2, b2, b1)))
+    1 => (model_offset(a2, b2), model_reversed(model_across(a2, b2, a1)))
+    2 => (model_offset(a1, b1), model_across(a1, b1, a2))
+    else => (model_offset(a1, b1), model_across(a1, b1, b2))
+  }
+
+  (along, up) = (model_direction(x, y, z), model_direction(ux, uy, uz))
+  cells = "{name} {class} triangle {edge} 0.000 {limit}.000"
+  ModelRow { is_flagged: false, cells, warp: 0.0, axes: [along, up, along.cross(up)] }
+}
+
+fn model_row(name: Str, around: [ModelPoint; 4], limits: Limits, has_layout: Bool) -> ModelRow {
+  (class, edge, limit) = model_class(around, limits)
 
   // The plane through three corners is ax + by + cz = 0, with the first of them as the origin.
   [ux, uy, uz] = model_offset(around[0], around[1])
@@ -453,7 +490,8 @@ fn model_row(
   micrometres = (1_000_000).partition_point(n => height * height > (a * a + b * b + c * c) * n * n)
 
   warp = F64(micrometres) / 1000.0
-  var cells = "{name} {class} {edge} {warp.to_fixed(3)} {limit}.000"
+  shape = if has_layout { " quad" } else { "" }
+  var cells = "{name} {class}{shape} {edge} {warp.to_fixed(3)} {limit}.000"
   over = micrometres - limit * 1000
   if over > 0 { cells.add(" {(F64(over) / 1000.0).to_fixed(3)}") }
 
@@ -485,55 +523,98 @@ fn check_list(list: Str, title: Str, model: [ModelRow], thickness: ModelThicknes
   }
 }
 
-test "the report or the refusal matches a simple model" (
-  columns: Side,
-  rows: Side,
-  shifts: [[[Shift; 3]; 4]; 4],
-  small_limit: Limit,
-  large_limit: Limit,
-  placing: Placing,
+fn model_label(column: Int, row: Int) -> Text { "{["A", "B", "C", "D"][column]}{row + 1}" }
+
+data ModelRoof { columns: Side, rows: Side, shifts: [[[Shift; 3]; 4]; 4], placing: Placing }
+
+fn check_against_model(
+  roof: ModelRoof,
+  layout: ModelLayout?,
+  limits: Limits,
   thickness: ModelThickness,
-) with scenarios {
+) {
   // On the smaller lattices, the shifts are enough to squash a panel or turn it inside out.
   spacing = each(1000, 60, 20)
-  letters = ["A", "B", "C", "D"]
-  var points = [[[i128(0); 3]; 4]; 4], roof = "corner,x,y,z\n"
+  ModelRoof { columns, rows, shifts, placing } = roof
+  var points = [[[i128(0); 3]; 4]; 4]
   for column in 0..columns {
     for row in 0..rows {
       [dx, dy, dz] = shifts[column][row]
-      [x, y, z] = placing.place([column * spacing + dx, row * spacing + dy, dz])
-      points[column][row] = [x, y, z]
-      roof.add("{letters[column]}{row + 1},{x},{y},{z}\n")
+      points[column][row] = placing.place([column * spacing + dx, row * spacing + dy, dz])
     }
   }
 
+  // The last corner is always given, since it sets the rectangle.
+  var given = Set.of([(columns - 1, rows - 1)]), plan = "panel,shape,without\n", open = 0
   var flagged = List<ModelRow>(), accepted = List<ModelRow>(), refusals = List<CommandResult>()
   for row in 0..rows - 1 {
     for column in 0..columns - 1 {
+      corners = [(column, row), (column + 1, row), (column + 1, row + 1), (column, row + 1)]
       around = [
         points[column][row],
         points[column + 1][row],
         points[column + 1][row + 1],
         points[column][row + 1],
       ]
-      name = "{letters[column]}{row + 1}"
-      if model_refusal(name, around) is some(refused) {
-        refusals.push(refused)
-        continue
-      }
+      name = model_label(column, row)
+      match layout.map(listed => listed.places[column][row]) else ModelPlace.quad {
+        :open => {
+          plan.add("{name},open,\n")
+          open += 1
+        }
+        :triangle(unused) => {
+          plan.add("{name},triangle,{model_label(corners[unused].0, corners[unused].1)}\n")
+          [a, b, c] = [(unused + 1) % 4, (unused + 2) % 4, (unused + 3) % 4]
+          given.extend([corners[a], corners[b], corners[c]])
+          if model_lacks_plane(around[a], around[b], around[c]) {
+            refusals.push(no_plane(name))
+          } else {
+            accepted.push(model_triangle_row(name, around, unused, limits))
+          }
+        }
+        :quad => {
+          given.extend(corners)
+          if model_refusal(name, around) is some(refused) {
+            refusals.push(refused)
+            continue
+          }
 
-      panel = model_row(name, around, small_limit, large_limit)
-      if panel.is_flagged { flagged.push(panel) } else { accepted.push(panel) }
+          panel = model_row(name, around, limits, has_layout: layout is not none)
+          if panel.is_flagged { flagged.push(panel) } else { accepted.push(panel) }
+        }
+      }
     }
   }
 
+  var grid = "corner,x,y,z\n"
+  for column in 0..columns {
+    for row in 0..rows {
+      [x, y, z] = points[column][row]
+      if given.has((column, row)) or layout?.keeps_unused == true {
+        grid.add("{model_label(column, row)},{x},{y},{z}\n")
+      }
+    }
+  }
+
+  panels = (columns - 1) * (rows - 1) - open
+  if panels == 0 {
+    refusals.push(refusal("layout.csv: every place is open, which leaves no glass"))
+  }
+
+  (option, left_open) = if layout is none {
+    ("", "")
+  } else {
+    (" --layout layout.csv", "; {open} left open")
+  }
+
   with_example(() => {
-    write_file("roof.csv", roof)
+    write_file("roof.csv", grid)
+    write_file("layout.csv", plan)
     write_file(
       "classes.csv",
-      "class,max_edge,max_warp\nsmall,1020,{small_limit}\nlarge,,{large_limit}",
+      "class,max_edge,max_warp\nsmall,1020,{limits.small}\nlarge,,{limits.large}",
     )
-    run = run_command("roof.csv --classes classes.csv --thickness {thickness}")
+    run = run_command("roof.csv --classes classes.csv --thickness {thickness}{option}")
     if refusals.first() is some(first) {
       expect run == first
       return
@@ -541,11 +622,27 @@ test "the report or the refusal matches a simple model" (
 
     sections = run.stdout.split_text("\n\n").list()
     expect sections.size == 3
-    panels = ((columns - 1) * (rows - 1)).with_noun("panel")
     expect sections[0].lines()[0]
-      == "{panels} of {thickness} mm glass: {flagged.size} flagged, {accepted.size} accepted"
+      == "{panels.with_noun("panel")} of {thickness} mm glass: {flagged.size} flagged, {accepted.size} accepted{left_open}"
     check_list(sections[1], "Flagged", flagged, thickness)
     check_list(sections[2], "Accepted", accepted, thickness)
     expect run.exit_code == if flagged.is_empty() { 0 } else { 1 }
   })
+}
+
+test "the report or the refusal matches a simple model" (
+  roof: ModelRoof,
+  limits: Limits,
+  thickness: ModelThickness,
+) with scenarios {
+  check_against_model(roof, none, limits, thickness)
+}
+
+test "with a layout, the report or the refusal matches a simple model" (
+  roof: ModelRoof,
+  layout: ModelLayout,
+  limits: Limits,
+  thickness: ModelThickness,
+) with scenarios {
+  check_against_model(roof, layout, limits, thickness)
 }
