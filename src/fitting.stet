@@ -150,6 +150,14 @@ pub fn fit(grid: Grid, size_classes: Classes) -> Schedule fails BadShape {
     }
   }
 
+  // The other places are those that the layout calls open, so every place is counted once.
+  claim if succeeds {
+    result.has_layout() == (grid.layout is not none)
+      and (result.open else 0) == grid.places().count(place => grid.shape_at(place) is :open)
+      and result.accepted.size + result.flagged.size + (result.open else 0)
+        == grid.rectangle.columns * grid.rectangle.rows
+  }
+
   // A panel is flagged if and only if its warp exceeds the limit of its class.
   claim if succeeds {
     every panel in result.flagged {
@@ -200,6 +208,10 @@ pub fn fit(grid: Grid, size_classes: Classes) -> Schedule fails BadShape {
     invariant every each in places[..at] {
       if grid.has_panel(each) { is_pane(each, grid) }
     }
+
+    invariant open == places[..at].count(place => grid.shape_at(place) is :open)
+    invariant schedule.accepted.size + schedule.flagged.size + open == at
+    invariant schedule.open is none
 
     if not grid.has_panel(label) {
       open += 1

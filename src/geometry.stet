@@ -135,6 +135,11 @@ pub fn Corners.longest_edge(self) -> WholeMillimetres {
 }
 
 fn Triangle.longest_side_squared(self) -> i128 {
+  claim result == max(
+    max(distance_squared(@start, @end), distance_squared(@start, @apex)),
+    distance_squared(@end, @apex),
+  )
+
   max(
     max(@start.squared_distance_to(@end), @start.squared_distance_to(@apex)),
     @end.squared_distance_to(@apex),
@@ -225,7 +230,12 @@ fn Offset.cross(self, other: Offset) -> Normal {
 }
 
 // Seen from the side that this points to, the apex is to the left of the base.
-fn Triangle.normal(self) -> Normal { @start.offset_to(@end).cross(@start.offset_to(@apex)) }
+fn Triangle.normal(self) -> Normal {
+  spec exact = cross(between(@start, @end), between(@start, @apex))
+  claim result.x == exact.x, result.y == exact.y, result.z == exact.z
+
+  @start.offset_to(@end).cross(@start.offset_to(@apex))
+}
 
 fn Corners.normal(self) -> Normal {
   claim result.x == normal_of(self).x, result.y == normal_of(self).y, result.z == normal_of(self).z

@@ -41,7 +41,7 @@ spec fn fills_up_to(points: Map<Label, Point>, last: Label) -> Bool {
 }
 
 // Whether the rectangle runs to the furthest column and the furthest row that have a corner.
-spec fn is_rectangle_of(points: Map<Label, Point>, rectangle: Rectangle) -> Bool {
+pub spec fn is_rectangle_of(points: Map<Label, Point>, rectangle: Rectangle) -> Bool {
   (every label, _ in points { is_corner_in(rectangle, label) })
     and (any label, _ in points { label.column == rectangle.columns + 1 })
     and (any label, _ in points { label.row == rectangle.rows + 1 })
@@ -99,6 +99,19 @@ pub fn Grid.new(take points: Map<Label, Point>, take layout: Layout? = none) -> 
   }
 
   claim if fails Problem.missing_corner(label) { not (old points).has(label) }
+
+  // It's refused only if it's too small, or for the first corner that a pane uses and that's
+  // missing.
+  claim if fails Problem.too_small { not (rectangle_of(old points) returns _) }
+  claim if fails Problem.missing_corner(label) {
+    rectangle_of(old points) returns rectangle
+      and is_used(rectangle, old layout, label)
+      and every earlier: Label {
+        if comes_before(earlier, label) and is_used(rectangle, old layout, earlier) {
+          (old points).has(earlier)
+        }
+      }
+  }
 
   rectangle = rectangle_of(points)
 
@@ -159,6 +172,23 @@ pub fn Grid.corners_of(self, panel: Label) -> Corners {
 
 fn Grid.triangle_of(self, panel: Label, without: Corner) -> Triangle {
   require @has_panel(panel), @shape_at(panel) == :triangle(without)
+
+  // These are the points that the engineer gave for the other three corners. The base is in the
+  // first row if the triangle has both of that row's corners.
+  spec base_row = if without is :next_row | :fourth { panel.row } else { panel.row + 1 }
+  claim result.apex_row == if base_row == panel.row { :second } else { :first }
+  claim every label, point in @points {
+    if layouts.corner_of(panel, label) is some(corner) and corner != without {
+      point
+        == if label.row != base_row {
+          result.apex
+        } else if label.column == panel.column {
+          result.start
+        } else {
+          result.end
+        }
+    }
+  }
 
   Label { column, row } = panel
   (base, apex): (Ordinal, Label) = match without {
@@ -222,10 +252,12 @@ pub fn Grid.places(self) -> List<Label> {
   }
 
   claim is_row_by_row(result)
+  claim result.size == @rectangle.columns * @rectangle.rows
 
   var places = List<Label>()
   for row in 1..@rectangle.rows + 1 {
     invariant every label in places { label.row < row }
+    invariant places.size == (row - 1) * @rectangle.columns
 
     for column in 1..@rectangle.columns + 1 {
       invariant every label: Label {
@@ -237,6 +269,8 @@ pub fn Grid.places(self) -> List<Label> {
                 0
               }
       }
+
+      invariant places.size == (row - 1) * @rectangle.columns + column - 1
 
       places.push(Label { column, row })
     }

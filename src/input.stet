@@ -109,8 +109,26 @@ pub fn read_classes(text: Str) -> Classes {
   Classes(all)
 }
 
+// Whether the row gives this shape, where `first` is its first place.
+spec fn says_shape(row: LayoutRow, first: Label, shape: Shape) -> Bool {
+  match shape {
+    :quad => false
+    :open => row.shape == "open" and row.without == ""
+    :triangle(corner) => row.shape == "triangle"
+      and labels.parse(row.without) is some(label)
+      and label.column == first.column + (if corner is :next_column | :fourth { 1 } else { 0 })
+      and label.row == first.row + (if corner is :next_row | :fourth { 1 } else { 0 })
+  }
+}
+
 // `first` is the row's first place, which is the one that `without` refers to.
 fn shape_of(row: LayoutRow, first: Label, line: Int) -> Shape {
+  claim if fails {
+    every shape: Shape { not says_shape(row, first, shape) }
+  }
+
+  claim if succeeds { says_shape(row, first, result) }
+
   match row.shape {
     "open" if row.without.is_empty() => :open
     "open" => fail BadRow { line, mistake: :open_with_corner }
@@ -127,12 +145,30 @@ fn shape_of(row: LayoutRow, first: Label, line: Int) -> Shape {
 }
 
 fn add_places(edit layout: Layout, row: LayoutRow, line: Int) {
+  claim layout.rectangle == (old layout).rectangle
+
+  // The row gives its shape to its own places, which are inside and new, and leaves the others
+  // alone.
+  claim if succeeds {
+    layouts.parse_block(row.panel) is some(block) and every place: Label {
+      if block.has(place) {
+        layout.rectangle.has(place)
+          and (old layout).shape_at(place) is :quad
+          and says_shape(row, block.first, layout.shape_at(place))
+      } else {
+        layout.shape_at(place) == (old layout).shape_at(place)
+      }
+    }
+  }
+
   block = layouts.parse_block(row.panel) else fail BadRow { line, mistake: :not_a_block(row.panel) }
   shape = shape_of(row, block.first, line)
   layout.add(block, shape) catch clash { fail BadRow { line, mistake: :clash(clash) } }
 }
 
 pub fn read_layout(text: Str, rectangle: Rectangle) -> Layout {
+  claim if succeeds { result.rectangle == rectangle and result.has_glass() }
+
   // A row with a mistake is never skipped.
   claim if succeeds {
     add_places never failed and Sheet.next never failed and csv.LineReader.decode never failed

@@ -97,15 +97,69 @@ pub fn Layout.shape_at(self, place: Label) -> Shape {
   if @rectangle.has(place) { @shapes[@rectangle.position_of(place)] } else { :quad }
 }
 
+fn Layout.set(edit self, place: Label, shape: Shape) {
+  require @rectangle.has(place)
+  claim @rectangle == old @rectangle
+  claim every other: Label {
+    @shape_at(other) == if other == place { shape } else { (old self).shape_at(other) }
+  }
+
+  @shapes[@rectangle.position_of(place)] = shape
+}
+
 pub fn Layout.add(edit self, block: Block, shape: Shape) fails Clash {
   require shape is not :quad
+  require block.first.column <= block.last.column, block.first.row <= block.last.row
+  claim @rectangle == old @rectangle
+
+  // A block is refused exactly when it has a place that's outside, or was listed before.
+  claim if fails Clash.outside(place) { block.has(place) and not @rectangle.has(place) }
+  claim if fails Clash.twice(place) { block.has(place) and (old self).shape_at(place) is not :quad }
+  claim if succeeds {
+    every place: Label {
+      if block.has(place) {
+        @rectangle.has(place) and (old self).shape_at(place) is :quad
+      }
+    }
+  }
+
+  // It sets its own places, and leaves the others alone.
+  claim if succeeds {
+    every place: Label {
+      @shape_at(place) == if block.has(place) { shape } else { (old self).shape_at(place) }
+    }
+  }
 
   if not @rectangle.has(block.last) { fail Clash.outside(block.last) }
   for row in block.first.row..block.last.row + 1 {
+    invariant @rectangle == old @rectangle
+    invariant is_added_before(old self, self, block, shape, block.first.column, row)
+
     for column in block.first.column..block.last.column + 1 {
+      invariant @rectangle == old @rectangle
+      invariant is_added_before(old self, self, block, shape, column, row)
+
       place = Label { column, row }
       if @shape_at(place) is not :quad { fail Clash.twice(place) }
-      @shapes[@rectangle.position_of(place)] = shape
+      @set(place, shape)
+    }
+  }
+}
+
+// Whether the block's places have been added, row by row, up to this column and row.
+spec fn is_added_before(
+  before: Layout,
+  now: Layout,
+  block: Block,
+  shape: Shape,
+  column: Int,
+  row: Int,
+) -> Bool {
+  every place: Label {
+    if block.has(place) and (place.row < row or (place.row == row and place.column < column)) {
+      before.shape_at(place) is :quad and now.shape_at(place) == shape
+    } else {
+      now.shape_at(place) == before.shape_at(place)
     }
   }
 }
@@ -114,6 +168,10 @@ pub fn Layout.has_glass(self) -> Bool { @shapes.any(shape => shape is not :open)
 
 // Reads one place's label, or a block such as C2:D3. One that runs backward is refused.
 pub fn parse_block(text: Str) -> Block? {
+  claim if result is some(block) {
+    block.first.column <= block.last.column and block.first.row <= block.last.row
+  }
+
   (start, end) = text.cut(':')
   (first, last) = (try labels.parse(start), try labels.parse(end else start))
   if first.column > last.column or first.row > last.row { return none }

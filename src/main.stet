@@ -39,6 +39,18 @@ fn read_text(file: cli.File) -> Text {
 }
 
 fn load_layout(file: cli.File, rectangle: Rectangle, grid_file: cli.File) -> Layout {
+  claim before input.read_layout(text, read_for) {
+    read_for == rectangle
+      and any read_text(named) returned contents { identical(named, file) and contents == text }
+  }
+
+  claim if succeeds {
+    any input.read_layout(_, _) returned given { identical(given, result) }
+  }
+
+  claim if succeeds { result.rectangle == rectangle }
+  claim if fails { read_text failed _ or input.read_layout failed _ }
+
   input.read_layout(read_text(file), rectangle) catch e {
     match e {
       BadInput(unreadable) => fail unreadable
@@ -60,6 +72,19 @@ fn fit_files(options: Options) -> fitting.Schedule {
 
   claim before Grid.new(points, _) {
     any input.read_corners(_) returned given { identical(given, points) }
+  }
+
+  // There's a layout exactly if one was named, and it's read for the grid's own rectangle.
+  claim before Grid.new(points, layout) {
+    match (options.layout, layout) {
+      (some(named), some(used)) => any load_layout(file, _, _) returned given {
+        identical(file, named)
+          and identical(given, used)
+          and grids.is_rectangle_of(points, used.rectangle)
+      }
+      (none, none) => true
+      else => false
+    }
   }
 
   claim if succeeds {

@@ -62,10 +62,14 @@ fn cell(column: Column, panel: Panel, thickness: Thickness) -> Text {
 }
 
 fn flagged_columns(has_layout: Bool) -> List<Column> {
+  claim result.first() == :panel
+
   Column.all.filter(column => has_layout or column != :shape)
 }
 
 fn accepted_columns(has_layout: Bool) -> List<Column> {
+  claim result.first() == :panel
+
   flagged_columns(has_layout).filter(column => column != :over)
 }
 

@@ -57,6 +57,19 @@ proof fn area_is_at_most_the_product(a: Vector, b: Vector) {
 pub proof fn triangle_is_convex(corners: Corners) {
   require corners.fourth == corners.next_column or corners.fourth == corners.next_row
   claim corners.is_convex()
+
+  wrong_sides_are_on_the_right(corners)
+  corner_is_not_right(corners.fourth, corners.next_row, corners.next_column, normal_of(corners))
+  corner_is_not_right(corners.fourth, corners.origin, corners.next_column, normal_of(corners))
+  corner_is_not_right(corners.fourth, corners.next_row, corners.origin, normal_of(corners))
+}
+
+// No corner of a triangle is to the right of one of its sides.
+proof fn corner_is_not_right(point: Point, start: Point, end: Point, normal: Vector) {
+  require point == start
+    or point == end
+    or cross(between(start, end), between(start, point)) == normal
+  claim not is_right(point, start, end, normal)
 }
 
 proof fn longest_side_decides(triangle: Triangle) {

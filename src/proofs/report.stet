@@ -24,4 +24,30 @@ pub proof fn each_panel_has_one_row(
         )
       == if grid.has_panel(label) { 1 } else { 0 }
   }
+
+  if fitting.fit(grid, size_classes) returns schedule {
+    rows_name_their_panels(
+      schedule.flagged,
+      flagged_columns(schedule.has_layout()),
+      thickness,
+      label,
+    )
+    rows_name_their_panels(
+      schedule.accepted,
+      accepted_columns(schedule.has_layout()),
+      thickness,
+      label,
+    )
+  }
+}
+
+proof fn rows_name_their_panels(
+  panels: [Panel],
+  columns: [Column],
+  thickness: Thickness,
+  label: Label,
+) {
+  require columns.first() == :panel
+  claim times_named(table_rows(panels, columns, thickness)[1..], label)
+    == panels.count(panel => panel.label == label)
 }
