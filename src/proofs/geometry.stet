@@ -28,6 +28,19 @@ pub proof fn one_longest_edge(corners: Corners, a: WholeMillimetres, b: WholeMil
   claim a == b
 }
 
+pub proof fn one_longest_side(triangle: Triangle, a: WholeMillimetres, b: WholeMillimetres) {
+  require is_longest_side(triangle, a), is_longest_side(triangle, b)
+  claim a == b
+}
+
+pub proof fn one_warp(corners: Corners, a: Int, b: Int) {
+  require is_warp(corners, a), is_warp(corners, b)
+  claim a == b
+
+  rounded_warp_decides(corners, a, b)
+  rounded_warp_decides(corners, b, a)
+}
+
 proof fn rounded_warp_decides(corners: Corners, warp: Int, limit: Int) {
   require is_warp(corners, warp), limit >= 0
   claim (warp > limit) == warp_exceeds(corners, limit)
