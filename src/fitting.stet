@@ -211,7 +211,6 @@ pub fn fit(grid: Grid, size_classes: Classes) -> Schedule fails BadShape {
 
     invariant open == places[..at].count(place => grid.shape_at(place) is :open)
     invariant schedule.accepted.size + schedule.flagged.size + open == at
-    invariant schedule.open is none
 
     if not grid.has_panel(label) {
       open += 1

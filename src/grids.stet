@@ -256,9 +256,6 @@ pub fn Grid.places(self) -> List<Label> {
 
   var places = List<Label>()
   for row in 1..@rectangle.rows + 1 {
-    invariant every label in places { label.row < row }
-    invariant places.size == (row - 1) * @rectangle.columns
-
     for column in 1..@rectangle.columns + 1 {
       invariant every label: Label {
         places.count_of(label)
@@ -269,8 +266,6 @@ pub fn Grid.places(self) -> List<Label> {
                 0
               }
       }
-
-      invariant places.size == (row - 1) * @rectangle.columns + column - 1
 
       places.push(Label { column, row })
     }

@@ -132,11 +132,7 @@ pub fn Layout.add(edit self, block: Block, shape: Shape) fails Clash {
 
   if not @rectangle.has(block.last) { fail Clash.outside(block.last) }
   for row in block.first.row..block.last.row + 1 {
-    invariant @rectangle == old @rectangle
-    invariant is_added_before(old self, self, block, shape, block.first.column, row)
-
     for column in block.first.column..block.last.column + 1 {
-      invariant @rectangle == old @rectangle
       invariant is_added_before(old self, self, block, shape, column, row)
 
       place = Label { column, row }

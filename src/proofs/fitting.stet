@@ -18,16 +18,15 @@ pub proof fn overwarped_panel_is_flagged(
   }
 
   if fit(grid, size_classes) returns schedule {
+    // The panel is listed once, and can't be among the accepted.
     prove times_listed(schedule, label) == 1
     prove every panel in schedule.accepted { panel.label != label } by {
       if panel.label == label {
         geometry.one_longest_edge(grid.corners_of(label), edge, panel.longest_edge)
-        prove size_classes.position_for(edge) == position
       }
     }
 
     prove schedule.accepted.count(panel => panel.label == label) == 0
-    prove schedule.flagged.count(panel => panel.label == label) > 0
   }
 }
 
@@ -95,6 +94,7 @@ proof fn same_figures(a: Grid, b: Grid, size_classes: Classes, one: Panel, other
     :triangle(triangle) => geometry.one_longest_side(triangle, one.longest_edge, other.longest_edge)
   }
 
+  // The edge chooses the class.
   prove one.class == size_classes.all[size_classes.position_for(one.longest_edge)]
   prove other.class == size_classes.all[size_classes.position_for(one.longest_edge)]
 }

@@ -36,9 +36,6 @@ pub proof fn one_longest_side(triangle: Triangle, a: WholeMillimetres, b: WholeM
 pub proof fn one_warp(corners: Corners, a: Int, b: Int) {
   require is_warp(corners, a), is_warp(corners, b)
   claim a == b
-
-  rounded_warp_decides(corners, a, b)
-  rounded_warp_decides(corners, b, a)
 }
 
 proof fn rounded_warp_decides(corners: Corners, warp: Int, limit: Int) {
@@ -142,6 +139,8 @@ proof fn same_measures(point: Point, start: Point, end: Point, third: Point) {
   // Both ways of measuring divide by the same length, since the normal is square to the line.
   prove dot(across, across) == dot(normal, normal) * distance_squared(start, end)
   prove dot(back, back) == dot(normal, normal)
+
+  // They reach as far too, whichever end of the line they start from.
   prove dot(normal, cross(line, between(start, point))) == reach
   prove dot(back, cross(between(end, start), between(end, point))) == reach
   prove dot(normal, cross(between(end, start), between(end, point))) == -reach
