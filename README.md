@@ -26,12 +26,12 @@ B1     small   1210   7.702  12.000    0.96  0.000   -6.843  6.041  0.996831  0.
 C1     medium  1801  11.721  20.000    1.47  0.000    1.718  6.449  0.998305  0.056241   0.014971  -0.000843
 ```
 
-It exits with 0 if no panel is flagged, 1 if any is, 2 for bad input and 3 if the report couldn't be written. A million panels take about 3 seconds and 600 to 900 MB.
+It exits with 0 if no panel is flagged, 1 if any is, 2 for bad input and 3 if the report couldn't be written. A million panels take 3 to 4 seconds and 600 to 900 MB, with or without a layout. Ten million, the most that a layout allows, take about 40 seconds and 8 GB.
 
 ## Input
-All lengths are in millimetres. Both files are UTF-8, with commas between their cells.
+All lengths are in millimetres. The files are UTF-8, with commas between their cells.
 
-**The grid** is a CSV file with the columns `corner,x,y,z`, and a line for each corner, in any order. Corners are labelled like a spreadsheet's cells (A1, B1, …, Z1, AA1), and must fill a rectangle that starts at A1. Coordinates can be up to ±10¹², and are rounded to six decimal places as they're read.
+**The grid** is a CSV file with the columns `corner,x,y,z`, and a line for each corner, in any order. Corners are labelled like a spreadsheet's cells (A1, B1, …, Z1, AA1), and must fill a rectangle that starts at A1, unless a layout says otherwise. Coordinates can be up to ±10¹², and are rounded to six decimal places as they're read.
 
 **The size classes** are a CSV file too, from the smallest to the largest:
 
@@ -44,15 +44,68 @@ A class takes the panels whose longest edge, to the nearest millimetre, is at mo
 
 **The thickness** is stated in the report and gives its `warp/t` column. It doesn't change the limits, so supply those for the glass that you're using.
 
+## Openings, ragged edges and triangles
+The rectangle runs from A1 to the furthest column and the furthest row in the grid file. Place A1 is the space between the corners A1, B1, A2 and B2, and so on. Each place is a four-sided panel, unless it's listed in the CSV file that `--layout FILE` names. That has three columns, and may list no places:
+
+- `panel` is a place's label, or a block such as `C2:D3`, from its lowest column and row to its highest.
+- `shape` is `open` or `triangle`. An open place has no glass, so it has no row in the report and no shape rule applies.
+- `without` is the corner that a triangle doesn't use, and is blank for an open place. In a block it's a corner of the first place, and moves along.
+
+A corner that no panel uses may be left out of the grid. If it's given, its line must be valid, but its position changes nothing. A missing corner is never taken for an opening.
+
+With a layout, the report has a `shape` column, which says `quad` or `triangle`, and its summary counts the open places.
+
+**A ragged roof** has no glass in column A, and place B1 is cut across. So its grid needs none of the corners A1 to A4, nor B1:
+
+```text
+      A     B     C     D        panel,shape,without
+  1   .     .     +-----+        A1:A3,open,
+               /  | C1  |        B1,triangle,B1
+  2   .     +-----+-----+
+            | B2  | C2  |
+  3   .     +-----+-----+
+            | B3  | C3  |
+  4   .     +-----+-----+
+```
+
+Its report begins like this:
+
+    6 panels of 8 mm glass: 2 flagged, 4 accepted; 3 left open
+
+**A dome's crown** is a row of triangles. Here the crown is row 1, so A1, B1 and C1 are the same point. Place A1 is without B1, and place B1 is without C1. The grid is on the left, and the layout on the right:
+
+```text
+corner,x,y,z           panel,shape,without
+A1,0,0,900             A1:B1,triangle,B1
+B1,0,0,900
+C1,0,0,900
+A2,0,1400,700
+B2,700,1212,700
+C2,1212,700,700
+A3,0,2600,200
+B3,1300,2252,200
+C3,2252,1300,225
+```
+
+A layout is refused, with exit code 2 and no report, if
+- a label or block can't be read or runs backward, a shape is unknown, or a `without` doesn't suit its line
+- a place is outside the rectangle, or is listed twice
+- it leaves no glass
+- the rectangle has over 10,000,000 places, which means a mistyped label.
+
+A mistake in the layout is reported before a missing corner, and that before a panel's shape.
+
 ## How a panel is measured
 Panel A1 has the corners A1, B1, A2 and B2. Its plane goes through the first three, and its warp is the distance from B2 to that plane. The warp is rounded up to 0.001 mm, so a printed warp is over its limit exactly when the true one is.
 
 The panel's x axis runs from A1 to B1, its y axis is in the plane on A2's side, and its z axis is x × y. The angles and the jig rotation both take the building's axes to these.
 
-## Shapes that are refused
-A panel that can't be a pane of glass refuses the whole grid, with exit code 2 and no report. The two rules are given for panel A1, and apply to every panel.
+A triangle has a warp of 0, and is always accepted. Its class is that of its longest side, which may be the diagonal. At place A1, its x axis runs from A1 to B1 if it has both, and else from A2 to B2. Its y axis is in its plane, toward row 2 and away from row 1, and its z axis is x × y.
 
-**No plane.** Any of A1, B1 and A2 is less than 10 mm from the line through the other two, or two of them are the same point. This catches a grid in metres. It also refuses a dome whose crown is its first row.
+## Shapes that are refused
+A panel that can't be a pane of glass refuses the whole grid, with exit code 2 and no report. The two rules are given for panel A1, and apply to every four-sided panel. For a triangle, "no plane" applies to its own three corners, and "not convex" doesn't apply.
+
+**No plane.** Any of A1, B1 and A2 is less than 10 mm from the line through the other two, or two of them are the same point. This catches a grid in metres. It also refuses a dome whose crown is its first row, unless a layout makes that row triangles.
 
 **Not convex.** Looking square-on at the panel's plane, so that the warp plays no part, B2 is more than 10 mm
 - past the line through B1 and A2, on A1's side, or
@@ -66,36 +119,43 @@ Exactly 10 mm passes both rules, which go by the coordinates as they were read. 
 ## Limits
 - The numbering can decide a tapered panel's verdict, since it chooses the fourth corner. A trapezoid with sides of 1400 and 700 mm and a warp of 10 mm has a warp of 20 mm if the grid is numbered from the other end.
 - A swap of labels that leaves every panel convex can go unnoticed.
+- So can swapped labels among triangles, since any three corners with a plane make a valid one. Its size and rotation are then wrong, and it may face the other way.
 - So can a grid in centimetres or inches, which reads as smaller panels with less warp.
-- So can a file that's cut short. One that has lost its whole last row or column reads as a smaller roof, and one that's cut inside its last number reads as another point.
+- So can a file that's cut short. One that has lost its whole last row or column reads as a smaller roof, and one that's cut inside its last number reads as another point. A layout that has lost lines reads as four-sided panels in those places, if their corners are given.
 
 ## What's proved
 These hold for all input, in every run that doesn't crash.
 
 **Reading**
 - A coordinate is what its digits say, to the nearest 0.000001 mm, and a number is refused only if that is out of range. Splitting the text into a sign, digits and an exponent is only tested.
-- Adding a line to the grid sets its own corner and no other, or else refuses the file. Splitting the files into lines and cells, passing every line on to the grid or the size classes, and reading the cells of a size class are only tested.
-- Any full rectangle of corners with at least one panel makes a grid, and nothing else does. Size classes are accepted exactly when they rise, the last has no upper end and no two share a name.
+- Adding a line to the grid sets its own corner and no other, or else refuses the file. Splitting the files into lines and cells, passing every line on to the grid, the size classes or the layout, and reading the cells of a size class are only tested.
+- A line of the layout that's accepted gives its shape to its own places and no others, and they're all inside the rectangle and not listed before. A place that's called outside or listed twice really is. Reading a block from its text, and refusing a layout with no glass, are only tested.
+- With a layout, the rectangle is refused for being too large exactly when it has over 10,000,000 places.
+- With no layout, any full rectangle of corners with at least one panel makes a grid, and nothing else does. With one, such a rectangle may lack just the corners that no panel uses. Either way, the corner that's named is the first, row by row, that a panel uses and that's missing.
+- Size classes are accepted exactly when they rise, the last has no upper end and no two share a name.
 - Parsing a label and printing it gives back the same text, and every printed label parses back to itself.
 
 **Fitting,** from the coordinates as they were read
-- A panel is measured at its own four corners, and neighbours share the corners of their common edge.
+- Every place is counted exactly once: as open if the layout says so, and else as flagged or accepted.
+- A panel is measured at its own corners, and four-sided neighbours share the corners of their common edge.
+- A panel's figures and verdict depend only on its shape, its own corners and the size classes. So no layout changes those of a four-sided panel, and a triangle's unused corner changes nothing.
+- A triangle has a warp of 0, and is accepted.
 - Every whole length falls in exactly one class.
 - A panel is flagged if and only if its exact warp exceeds the limit of its class, and that is the class of its longest edge.
 - Its warp, and how far over a flagged panel is, are the exact lengths rounded up to 0.001 mm.
 - Its rotation is the one that was worked out from its own corners. That the working is right is only tested.
-- A grid is refused for its shape exactly when a panel has no plane or isn't convex, by the rules above. The refusal holds the first such panel, row by row, and the rule that it breaks. Putting those into the message is only tested.
-- A panel whose longest edge rounds to less than 10 mm, as in a grid in metres, has no plane. One whose fourth corner lies on B1 or A2 always counts as convex.
+- A grid is refused for its shape exactly when a panel has no plane or a four-sided one isn't convex, by the rules above. The refusal holds the first such panel, row by row, and the rule that it breaks. Putting those into the message is only tested.
+- A four-sided panel whose longest edge rounds to less than 10 mm, as in a grid in metres, has no plane. One whose fourth corner lies on B1 or A2 always counts as convex.
 
 **The report**
 - Each panel has exactly one row, in the table for its verdict, and there are no other rows below the headings.
-- The label, class, edge, warp, limit and excess in a row read back as that panel's, each under its own heading. The angles and the jig rotation are that panel's too, though rounding them is only tested. These proofs stop at a table's cells: lining those up as text is left to a library, and is only tested.
-- Given a valid command line, the command prints the report for the two files that were named, once, and nothing else on standard output. It then exits with 1 if a panel is flagged and 0 if none is, or with 3 if the write failed. If a file is refused, it prints no report and exits with 2.
+- The label, class, edge, warp, limit and excess in a row read back as that panel's, each under its own heading. The shape, the angles and the jig rotation are that panel's too, though the word for a shape and the rounding are only tested. These proofs stop at a table's cells: lining those up as text is left to a library, and is only tested.
+- Given a valid command line, the command prints the report for the files that were named, once, and nothing else on standard output. It then exits with 1 if a panel is flagged and 0 if none is, or with 3 if the write failed. If a file is refused, it prints no report and exits with 2.
 
 ## What's only tested
-- The angles and the jig rotation, which use floating point. Tests check that they agree, and that they lay the panel on its three corners.
-- The parts of reading that are named above. Generated grids, and generated spellings of a number, have to read back as they were written. Generated notes, extra columns and blank rows are added to both files, which have to read as before, or be refused for a stray quote or a repeated heading.
-- The report as text, including its summary, which columns it has, the `warp/t` column and the order of the rows. On generated roofs and walls, every cell is compared with a simple model's, and each printed rotation has to give its own panel's axes. The two lists are also compared with awk's on a roof of 150,000 panels.
+- The angles and the jig rotation, which use floating point. Tests check that they agree, and that they lay the panel on its three corners, and that all four triangles of a flat parallelogram have its rotation.
+- The parts of reading that are named above. Generated grids, and generated spellings of a number, have to read back as they were written. Generated notes, extra columns and blank rows are added to the grid and the classes, which have to read as before, or be refused for a stray quote or a repeated heading. Generated blocks have to read the same as a line for each of their places.
+- The report as text, including its summary, which columns it has, the `warp/t` column and the order of the rows. On generated roofs and walls, with and without a layout, every cell is compared with a simple model's, and each printed rotation has to give its own panel's axes. The two lists are also compared with awk's on a roof of 150,000 panels, and on a million places that each have a line in the layout.
 - The command line, and the wording of the messages. On generated roofs with squashed and crossed panels, a refusal's whole message is compared with the model's.
 - That swapped labels are caught. Generated rectangles, with some warp, have to be refused once two neighbouring labels are swapped.
 - That the program doesn't crash. That's proved only of a few parts, such as reading a label or a coordinate. Overflow is checked at run time, so it would stop the program and not give a wrong answer.
