@@ -1,7 +1,7 @@
 # Notes
 
 ## Open questions about the spec
-- A layout "may list none". Does that cover a file with no headings? It's taken not to: such a file is refused, even an empty one, since a layout of one line that lacks its headings would otherwise be ignored.
+- What should happen when `--flat MM` is above a class's limit, and a panel's warp is between the two? The ticket puts any panel with at most MM in the accepted list, but SPEC.md and rule 1 flag every panel that's over its limit. Rule 1 is kept: the panel stays flagged, and is counted as neither flat nor bent. To accept it, raise its class's `max_warp`.
 
 ## Rules that must always hold
 1. A panel is flagged if and only if its warp exceeds the limit of its size class. Once the coordinates have been read to six places, no rounding lets a panel through, or flags one that is exactly at its limit.
@@ -13,6 +13,9 @@
 7. A grid whose corners were all read is refused for its shape exactly when a panel has no plane or a four-sided one isn't convex, and the message names such a panel. README.md gives both rules.
 8. A four-sided panel has the same figures and verdict with any layout as with none.
 9. A triangle's figures come from its own three corners alone. It has a warp of 0, and is accepted.
+10. With `--flat MM`, an accepted panel is flat if its warp is at most MM, on either side of its plane, and else bent. So every triangle is flat. Once the coordinates have been read to six places, no rounding calls a panel flat that's over MM.
+11. The flat and bent counts are those of the rows that say so, and add up to the accepted count.
+12. `--flat` changes no panel's class, edge, warp or rotation.
 
 ## Other rules
 - The thickness changes no verdict. The engineer supplies limits that suit the glass.
@@ -29,10 +32,12 @@
 - A coordinate that's exactly halfway between two millionths of a millimetre is rounded to the even one.
 - A label is read only as it prints, so `a1` and `A01` are refused.
 - A corner that is given twice refuses the grid, even if no panel uses it, and two classes can't share a name.
+- `--flat` is read as `--thickness` is, by its value. So `1.5000`, `.5` and `1e1` pass, and a number too large to hold, over about 9 × 10¹⁵, is refused.
 - An option that's given twice takes its last value.
 - Only the first mistake in the input is reported. A mistake in the classes or in a line of the grid, or a rectangle that's too small or too large, comes before one in the layout.
 - A line of the layout is checked for its label or block, its shape, its `without`, a place that's outside and a place that's listed twice, in that order. A block that's outside is named by its last place, and one that overlaps an earlier line by the first place that they share, row by row.
 - A shape is read only in lower case, and a block has no spaces around its colon. A block may be a single place, as in `B2:B2`.
+- A layout needs its headings even if it lists no places, so an empty file is refused.
 - The layout needs its `without` column even if it has no triangles.
 - In every file, a heading's case and the spaces around a cell don't matter, and other columns are ignored. Only a heading that's read can't be given twice.
 - A row with nothing in any cell, such as `,,,`, is skipped.
