@@ -43,6 +43,14 @@ pub BadShape is Shown {
 // How far the warp is over the limit. It's above 0 exactly when the panel is flagged.
 pub fn Panel.excess(self) -> geometry.Millimetres { @warp - @class.max_warp }
 
+// How an accepted panel goes in: simply laid in its gaskets, or clamped.
+pub type Fit = flat | bent
+
+// `max_flat` is the warp that the gaskets take up. It has no say in whether a panel is accepted.
+pub fn Panel.fit_within(self, max_flat: Warp) -> Fit {
+  if @warp <= max_flat { :flat } else { :bent }
+}
+
 // Whether the panel is in the grid, with the class that its longest edge falls in.
 spec fn is_classed(panel: Panel, grid: Grid, size_classes: Classes) -> Bool {
   grid.has_panel(panel.label)

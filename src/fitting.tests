@@ -26,6 +26,22 @@ test "a panel exactly at its limit is accepted, and one a nanometre over is flag
   expect fit_one(1000, lift: each(10.000001, -10.000001)).flagged[0].excess() == 0.001
 }
 
+test "a panel exactly at the gaskets' limit is flat, and one a nanometre over is bent" {
+  expect fit_one(1000, lift: each(1.25, -1.25, 0)).accepted[0].fit_within(1.25) == :flat
+  expect fit_one(1000, lift: each(1.250001, -1.250001)).accepted[0].fit_within(1.25) == :bent
+}
+
+test "a warp far below a nanometre is still over 0" {
+  // Corner A2 is a nanometre up, and so the plane misses B2 by a thousandth of that.
+  points = Map.of_pairs([
+    (label("A1"), point(0, 0, 0)),
+    (label("B1"), point(1000, 0, 0)),
+    (label("A2"), point(0, 1000, 0.000001)),
+    (label("B2"), point(1000, 1001, 0.000001)),
+  ])
+  expect fit(Grid(points), two_classes()).accepted[0].fit_within(0) == :bent
+}
+
 test "the longest edge chooses the limit" {
   // The lift stretches an edge of 1000.3 to 1000.41, and one of 1000.4 to 1000.51.
   expect fit_one(1000.3, lift: 15).flagged[0].class.name == "small"
