@@ -1,8 +1,9 @@
-// glazefit GRID --classes FILE --thickness MM [--layout FILE]
+// glazefit GRID --classes FILE --thickness MM [--layout FILE] [--flat MM]
 import cli
 import io
 import system
 import ./fitting
+import ./geometry
 import ./grids { Grid }
 import ./input
 import ./layouts { Layout, Rectangle }
@@ -15,13 +16,15 @@ data Options {
   classes: cli.File,            // a CSV file with the columns class, max_edge and max_warp, in mm
   thickness: report.Thickness,  // the thickness of the glass
   layout: cli.File?,            // a CSV file with the columns panel, shape and without
+  flat: geometry.Warp?,         // call accepted panels flat up to this warp, and bent above it
 }
 
 Options is cli.Cli {
   grid as "GRID",
   classes as "--classes FILE",
   thickness as "--thickness MM",
-  layout as "--layout FILE"
+  layout as "--layout FILE",
+  flat as "--flat MM"
 }
 
 data BadInput { message: Text }
@@ -137,13 +140,13 @@ fn main() -> u8 {
   // The whole report is printed, once, and the exit code says whether it flags a panel.
   claim if io.write_stdout failed _ { result == 3 }
   claim io.write_stdout failed _ or every fit_files(fitted) returned schedule {
-    io.printed() == report.render(schedule, fitted.thickness).bytes
+    io.printed() == report.render(schedule, fitted.thickness, fitted.flat).bytes
       and result == if schedule.flagged.is_empty() { 0 } else { 1 }
   }
 
   options = cli.read<Options>("glazefit") catch e { return cli.report(e) }
   schedule = fit_files(options) catch e { return report_error(2, e.message) }
-  io.write_stdout(report.render(schedule, options.thickness)) catch e {
+  io.write_stdout(report.render(schedule, options.thickness, options.flat)) catch e {
     return report_error(3, "the report is incomplete: {e.unquoted()}")
   }
 

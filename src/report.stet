@@ -3,8 +3,8 @@ part proofs/report
 
 import unicode { Align }
 import ./classes { Classes }
-import ./fitting { Panel, Schedule }
-import ./geometry { Millimetres }
+import ./fitting { Fit, Panel, Schedule }
+import ./geometry { Millimetres, Warp }
 import ./grids { Grid }
 import ./labels { Label }
 
@@ -20,6 +20,7 @@ table Column | heading: Str | align: Align {
   panel      | "panel"      | :left
   class      | "class"      | :left
   shape      | "shape"      | :left
+  fit        | "fit"        | :left
   edge       | "edge"       | :right
   warp       | "warp"       | :right
   limit      | "limit"      | :right
@@ -37,8 +38,10 @@ table Column | heading: Str | align: Align {
 // Rounding first keeps a tiny negative number from printing as -0.000.
 fn fixed(number: F64, places: Int) -> Text { number.round_to(places).to_fixed(places) }
 
-fn cell(column: Column, panel: Panel, thickness: Thickness) -> Text {
-  claim says(result, column.heading, panel) by { labels.printed_label_parses(panel.label) }
+fn cell(column: Column, panel: Panel, thickness: Thickness, max_flat: Warp?) -> Text {
+  claim says(result, column.heading, panel, max_flat) by {
+    labels.printed_label_parses(panel.label)
+  }
 
   angles = panel.rotation.angles
   jig = panel.rotation.jig
@@ -46,6 +49,7 @@ fn cell(column: Column, panel: Panel, thickness: Thickness) -> Text {
     :panel => panel.label.text()
     :class => panel.class.name
     :shape => panel.shape.text()
+    :fit => panel.fit_within(max_flat else panic("this column needs --flat")).name
     :edge => "{panel.longest_edge}"
     :warp => panel.warp.text()
     :limit => panel.class.max_warp.text()
@@ -61,26 +65,34 @@ fn cell(column: Column, panel: Panel, thickness: Thickness) -> Text {
   }
 }
 
-fn flagged_columns(has_layout: Bool) -> List<Column> {
-  claim result.first() == :panel
-
+fn columns_for(has_layout: Bool) -> List<Column> {
   Column.all.filter(column => has_layout or column != :shape)
 }
 
-fn accepted_columns(has_layout: Bool) -> List<Column> {
+fn flagged_columns(has_layout: Bool) -> List<Column> {
   claim result.first() == :panel
+  claim not result.has(:fit)
 
-  flagged_columns(has_layout).filter(column => column != :over)
+  columns_for(has_layout).filter(column => column != :fit)
+}
+
+fn accepted_columns(has_layout: Bool, max_flat: Warp?) -> List<Column> {
+  claim result.first() == :panel
+  claim result.has(:fit) == (max_flat is not none)
+
+  columns_for(has_layout)
+    .filter(column => column != :over and (max_flat is not none or column != :fit))
 }
 
 // Whether a cell says what a reader would expect under this heading.
-spec fn says(text: Str, heading: Str, panel: Panel) -> Bool {
+spec fn says(text: Str, heading: Str, panel: Panel, max_flat: Warp?) -> Bool {
   angles = panel.rotation.angles
   jig = panel.rotation.jig
   match heading {
     "panel" => labels.parse(text) == panel.label
     "class" => text == panel.class.name
     "shape" => text == panel.shape.text()
+    "fit" => max_flat is some(most) and text == if panel.warp <= most { "flat" } else { "bent" }
     "edge" => text.to_int() == panel.longest_edge
     "warp" => Millimetres.read(text) == panel.warp
     "limit" => Millimetres.read(text) == panel.class.max_warp
@@ -96,59 +108,89 @@ spec fn says(text: Str, heading: Str, panel: Panel) -> Bool {
   }
 }
 
-fn panel_row(panel: Panel, columns: [Column], thickness: Thickness) -> List<Text> {
-  claim is_row_of(result, columns, panel)
+fn panel_row(panel: Panel, columns: [Column], thickness: Thickness, max_flat: Warp?) -> List<Text> {
+  claim is_row_of(result, columns, panel, max_flat)
 
-  columns.map(column => cell(column, panel, thickness))
+  columns.map(column => cell(column, panel, thickness, max_flat))
 }
 
-spec fn is_row_of(row: [Text], columns: [Column], panel: Panel) -> Bool {
-  row.size == columns.size and every at, column in columns { says(row[at], column.heading, panel) }
+spec fn is_row_of(row: [Text], columns: [Column], panel: Panel, max_flat: Warp?) -> Bool {
+  row.size == columns.size
+    and every at, column in columns { says(row[at], column.heading, panel, max_flat) }
 }
 
 // Returns the headings, and then one row for each panel.
-fn table_rows(panels: [Panel], columns: [Column], thickness: Thickness) -> List<List<Text>> {
+fn table_rows(
+  panels: [Panel],
+  columns: [Column],
+  thickness: Thickness,
+  max_flat: Warp?,
+) -> List<List<Text>> {
   claim result.size == panels.size + 1
   claim result[0] == columns.map(column => Text(column.heading))
-  claim every at, panel in panels { is_row_of(result[at + 1], columns, panel) }
+  claim every at, panel in panels { is_row_of(result[at + 1], columns, panel, max_flat) }
 
   var rows: List<List<Text>> = [columns.map(column => Text(column.heading))]
-  for panel in panels { rows.push(panel_row(panel, columns, thickness)) }
+  for panel in panels { rows.push(panel_row(panel, columns, thickness, max_flat)) }
   rows
 }
 
-fn panel_table(panels: [Panel], columns: [Column], thickness: Thickness) -> Text {
+fn panel_table(panels: [Panel], columns: [Column], thickness: Thickness, max_flat: Warp?) -> Text {
   claim panels.is_empty()
     or result == unicode.format_table(
-      table_rows(panels, columns, thickness),
+      table_rows(panels, columns, thickness, max_flat),
       columns.map(column => column.align),
     )
 
   if panels.is_empty() { return "none\n" }
-  unicode.format_table(table_rows(panels, columns, thickness), columns.map(column => column.align))
+  unicode.format_table(
+    table_rows(panels, columns, thickness, max_flat),
+    columns.map(column => column.align),
+  )
 }
 
-fn summary(schedule: Schedule, thickness: Thickness) -> Text {
+fn count_with(fit: Fit, panels: [Panel], max_flat: Warp) -> Int {
+  panels.count(panel => panel.fit_within(max_flat) == fit)
+}
+
+fn fit_counts(accepted: [Panel], max_flat: Warp) -> Text {
+  (flat, bent) = (count_with(:flat, accepted, max_flat), count_with(:bent, accepted, max_flat))
+  "{flat.with_commas()} flat, {bent.with_commas()} bent"
+}
+
+fn summary(schedule: Schedule, thickness: Thickness, max_flat: Warp?) -> Text {
   Schedule { accepted, flagged, open } = schedule
   panels = (accepted.size + flagged.size).with_noun("panel")
   glass = "{thickness.text().without_trailing_zeros()} mm glass"
+  fits = if max_flat is some(most) { " ({fit_counts(accepted, most)})" } else { "" }
   left_open = if open is some(count) { "; {count.with_commas()} left open" } else { "" }
-  "{panels} of {glass}: {flagged.size.with_commas()} flagged, {accepted.size.with_commas()} accepted{left_open}\n{legend}\n"
+  "{panels} of {glass}: {flagged.size.with_commas()} flagged, {accepted.size.with_commas()} accepted{fits}{left_open}\n{legend}\n"
 }
 
-pub fn render(schedule: Schedule, thickness: Thickness) -> Text {
+// With `max_flat`, it also says which of the accepted panels are flat, and which are bent.
+pub fn render(schedule: Schedule, thickness: Thickness, max_flat: Warp?) -> Text {
   // Each list is under its own title, and nothing else follows the summary.
   claim result
-    == summary(schedule, thickness)
+    == summary(schedule, thickness, max_flat)
       + "\nFlagged\n"
-      + panel_table(schedule.flagged, flagged_columns(schedule.has_layout()), thickness)
+      + panel_table(schedule.flagged, flagged_columns(schedule.has_layout()), thickness, none)
       + "\nAccepted\n"
-      + panel_table(schedule.accepted, accepted_columns(schedule.has_layout()), thickness)
+      + panel_table(
+        schedule.accepted,
+        accepted_columns(schedule.has_layout(), max_flat),
+        thickness,
+        max_flat,
+      )
 
   [
-    summary(schedule, thickness),
-    "Flagged\n" + panel_table(schedule.flagged, flagged_columns(schedule.has_layout()), thickness),
-    "Accepted\n"
-      + panel_table(schedule.accepted, accepted_columns(schedule.has_layout()), thickness),
+    summary(schedule, thickness, max_flat),
+    "Flagged\n"
+      + panel_table(schedule.flagged, flagged_columns(schedule.has_layout()), thickness, none),
+    "Accepted\n" + panel_table(
+      schedule.accepted,
+      accepted_columns(schedule.has_layout(), max_flat),
+      thickness,
+      max_flat,
+    ),
   ].join("\n")
 }

@@ -1,5 +1,4 @@
 import ./classes { SizeClass }
-import ./geometry { Warp }
 import ./rotations { Angles, JigRotation, Rotation }
 import ./samples { label }
 
@@ -19,7 +18,7 @@ fn sample_panel(name: Str, warp: Warp) -> Panel {
 
 test "only the flagged panels have a column for how far over they are" {
   schedule = Schedule { accepted: [sample_panel("A1", 4)], flagged: [sample_panel("AB12", 12.75)] }
-  expect render(schedule, 8.5) == """
+  expect render(schedule, 8.5, none) == """
     2 panels of 8.5 mm glass: 1 flagged, 1 accepted
     {legend}
 
@@ -36,12 +35,18 @@ test "only the flagged panels have a column for how far over they are" {
 
 test "with a layout, the open places are counted even if there are none" {
   (open, written) = each((0, "0"), (1, "1"), (1200, "1,200"))
-  expect render(Schedule { accepted: [sample_panel("A1", 4)], flagged: [], open }, 10)
+  expect render(Schedule { accepted: [sample_panel("A1", 4)], flagged: [], open }, 10, none)
     .starts_with("1 panel of 10 mm glass: 0 flagged, 1 accepted; {written} left open\n")
 }
 
+test "the flat and bent counts are written like the others" {
+  accepted = List.filled(1200, sample_panel("A1", 2)) + List.filled(1001, sample_panel("B1", 2.001))
+  expect summary(Schedule { accepted, flagged: [], open: 3 }, 10, max_flat: 2).lines()[0]
+    == "2,201 panels of 10 mm glass: 0 flagged, 2,201 accepted (1,200 flat, 1,001 bent); 3 left open"
+}
+
 test "an empty list says so" {
-  text = render(Schedule { accepted: [sample_panel("A1", 4)], flagged: [] }, 10)
+  text = render(Schedule { accepted: [sample_panel("A1", 4)], flagged: [] }, 10, none)
   expect text.starts_with("1 panel of 10 mm glass: 0 flagged, 1 accepted\n")
   expect text.contains("\nFlagged\nnone\n\nAccepted\n")
 }
@@ -50,7 +55,11 @@ test "zero has no sign" { expect fixed(each(-0.0, -0.0004, 0.0), 3) == "0.000" }
 
 test "a line break in a class's name can't add a row" {
   class = SizeClass { name: "small\nB7  small", max_edge: none, max_warp: 10 }
-  lines =
-    panel_table([Panel { ..sample_panel("A1", 4), class }], accepted_columns(false), 8).lines()
+  lines = panel_table(
+    [Panel { ..sample_panel("A1", 4), class }],
+    accepted_columns(false, none),
+    8,
+    none,
+  ).lines()
   expect lines.map(line => line.cut(' ').0) == ["panel", "A1"]
 }

@@ -11,15 +11,21 @@ pub proof fn each_panel_has_one_row(
   grid: Grid,
   size_classes: Classes,
   thickness: Thickness,
+  max_flat: Warp?,
   label: Label,
 ) {
   claim if fitting.fit(grid, size_classes) returns schedule {
     times_named(
-      table_rows(schedule.flagged, flagged_columns(schedule.has_layout()), thickness)[1..],
+      table_rows(schedule.flagged, flagged_columns(schedule.has_layout()), thickness, none)[1..],
       label,
     )
         + times_named(
-          table_rows(schedule.accepted, accepted_columns(schedule.has_layout()), thickness)[1..],
+          table_rows(
+            schedule.accepted,
+            accepted_columns(schedule.has_layout(), max_flat),
+            thickness,
+            max_flat,
+          )[1..],
           label,
         )
       == if grid.has_panel(label) { 1 } else { 0 }
@@ -30,12 +36,14 @@ pub proof fn each_panel_has_one_row(
       schedule.flagged,
       flagged_columns(schedule.has_layout()),
       thickness,
+      none,
       label,
     )
     rows_name_their_panels(
       schedule.accepted,
-      accepted_columns(schedule.has_layout()),
+      accepted_columns(schedule.has_layout(), max_flat),
       thickness,
+      max_flat,
       label,
     )
   }
@@ -45,9 +53,10 @@ proof fn rows_name_their_panels(
   panels: [Panel],
   columns: [Column],
   thickness: Thickness,
+  max_flat: Warp?,
   label: Label,
 ) {
   require columns.first() == :panel
-  claim times_named(table_rows(panels, columns, thickness)[1..], label)
+  claim times_named(table_rows(panels, columns, thickness, max_flat)[1..], label)
     == panels.count(panel => panel.label == label)
 }
