@@ -500,6 +500,9 @@ type Side = Int where 2 <= it <= 4
 type ModelPoint = [i128; 3]
 type ModelThickness = Int where 1 <= it <= 25
 
+// What --flat is given, in tenths of a millimetre. It may be above or below a class's limit.
+type FlatTenths = Int where 0 <= it <= 800
+
 // The lattice is laid along any two of the building's axes, in either direction, so that the roof
 // may be a wall or upside down.
 type Axis = Int where 0 <= it <= 2
@@ -602,6 +605,7 @@ fn model_triangle_row(
   around: [ModelPoint; 4],
   unused: Turn,
   limits: Limits,
+  flat: FlatTenths?,
 ) -> ModelRow {
   [a1, b1, b2, a2] = around
   (class, edge, limit) = model_class([1, 2, 3].map(i => around[(unused + i) % 4]), limits)
@@ -613,11 +617,18 @@ fn model_triangle_row(
   }
 
   (along, up) = (model_direction(x, y, z), model_direction(ux, uy, uz))
-  cells = "{name} {class} triangle {edge} 0.000 {limit}.000"
+  fit = if flat is none { "" } else { " flat" }
+  cells = "{name} {class} triangle{fit} {edge} 0.000 {limit}.000"
   ModelRow { is_flagged: false, cells, warp: 0.0, axes: [along, up, along.cross(up)] }
 }
 
-fn model_row(name: Str, around: [ModelPoint; 4], limits: Limits, has_layout: Bool) -> ModelRow {
+fn model_row(
+  name: Str,
+  around: [ModelPoint; 4],
+  limits: Limits,
+  has_layout: Bool,
+  flat: FlatTenths?,
+) -> ModelRow {
   (class, edge, limit) = model_class(around, limits)
 
   // The plane through three corners is ax + by + cz = 0, with the first of them as the origin.
@@ -630,8 +641,14 @@ fn model_row(name: Str, around: [ModelPoint; 4], limits: Limits, has_layout: Boo
 
   warp = F64(micrometres) / 1000.0
   shape = if has_layout { " quad" } else { "" }
-  var cells = "{name} {class}{shape} {edge} {warp.to_fixed(3)} {limit}.000"
   over = micrometres - limit * 1000
+  var fit = ""
+  if flat is some(tenths) and over <= 0 {
+    is_bent = height * height > (a * a + b * b + c * c) * (tenths * 100) * (tenths * 100)
+    fit = if is_bent { " bent" } else { " flat" }
+  }
+
+  var cells = "{name} {class}{shape}{fit} {edge} {warp.to_fixed(3)} {limit}.000"
   if over > 0 { cells.add(" {(F64(over) / 1000.0).to_fixed(3)}") }
 
   (along, normal) = (model_direction(ux, uy, uz), model_direction(a, b, c))
@@ -671,6 +688,7 @@ fn check_against_model(
   layout: ModelLayout?,
   limits: Limits,
   thickness: ModelThickness,
+  flat: FlatTenths? = none,
 ) {
   // On the smaller lattices, the shifts are enough to squash a panel or turn it inside out.
   spacing = each(1000, 60, 20)
@@ -708,7 +726,7 @@ fn check_against_model(
           if model_lacks_plane(around[a], around[b], around[c]) {
             refusals.push(no_plane(name))
           } else {
-            accepted.push(model_triangle_row(name, around, unused, limits))
+            accepted.push(model_triangle_row(name, around, unused, limits, flat))
           }
         }
         :quad => {
@@ -718,7 +736,7 @@ fn check_against_model(
             continue
           }
 
-          panel = model_row(name, around, limits, has_layout: layout is not none)
+          panel = model_row(name, around, limits, has_layout: layout is not none, flat)
           if panel.is_flagged { flagged.push(panel) } else { accepted.push(panel) }
         }
       }
@@ -746,6 +764,14 @@ fn check_against_model(
     (" --layout layout.csv", "; {open} left open")
   }
 
+  var flat_option = "", fits = ""
+  if flat is some(tenths) {
+    flat_option = " --flat {tenths / 10}.{tenths % 10}"
+    counts =
+      ["flat", "bent"].map(word => "{accepted.count(row => row.cells.contains(word))} {word}")
+    fits = " ({counts.join(", ")})"
+  }
+
   with_example(() => {
     write_file("roof.csv", grid)
     write_file("layout.csv", plan)
@@ -753,7 +779,7 @@ fn check_against_model(
       "classes.csv",
       "class,max_edge,max_warp\nsmall,1020,{limits.small}\nlarge,,{limits.large}",
     )
-    run = run_command("roof.csv --classes classes.csv --thickness {thickness}{option}")
+    run = run_command("roof.csv --classes classes.csv --thickness {thickness}{option}{flat_option}")
     if refusals.first() is some(first) {
       expect run == first
       return
@@ -762,7 +788,7 @@ fn check_against_model(
     sections = run.stdout.split_text("\n\n").list()
     expect sections.size == 3
     expect sections[0].lines()[0]
-      == "{panels.with_noun("panel")} of {thickness} mm glass: {flagged.size} flagged, {accepted.size} accepted{left_open}"
+      == "{panels.with_noun("panel")} of {thickness} mm glass: {flagged.size} flagged, {accepted.size} accepted{fits}{left_open}"
     check_list(sections[1], "Flagged", flagged, thickness)
     check_list(sections[2], "Accepted", accepted, thickness)
     expect run.exit_code == if flagged.is_empty() { 0 } else { 1 }
@@ -784,4 +810,14 @@ test "with a layout, the report or the refusal matches a simple model" (
   thickness: ModelThickness,
 ) with scenarios {
   check_against_model(roof, layout, limits, thickness)
+}
+
+test "with --flat, the report or the refusal matches a simple model" (
+  roof: ModelRoof,
+  layout: ModelLayout?,
+  limits: Limits,
+  thickness: ModelThickness,
+  flat: FlatTenths,
+) with scenarios {
+  check_against_model(roof, layout, limits, thickness, flat)
 }
