@@ -39,6 +39,7 @@ table Column | heading: Str | align: Align {
 fn fixed(number: F64, places: Int) -> Text { number.round_to(places).to_fixed(places) }
 
 fn cell(column: Column, panel: Panel, thickness: Thickness, max_flat: Warp?) -> Text {
+  proved require max_flat is not none or column != :fit
   claim says(result, column.heading, panel, max_flat) by {
     labels.printed_label_parses(panel.label)
   }
@@ -65,23 +66,31 @@ fn cell(column: Column, panel: Panel, thickness: Thickness, max_flat: Warp?) -> 
   }
 }
 
-fn columns_for(has_layout: Bool) -> List<Column> {
-  Column.all.filter(column => has_layout or column != :shape)
+fn columns_for(has_layout: Bool, has_fit: Bool) -> List<Column> {
+  claim result.first() == :panel
+  claim every column: Column {
+    result.has(column) == match column {
+      :shape => has_layout
+      :fit => has_fit
+      else => true
+    }
+  }
+
+  Column.all.filter(column => (has_layout or column != :shape) and (has_fit or column != :fit))
 }
 
 fn flagged_columns(has_layout: Bool) -> List<Column> {
   claim result.first() == :panel
   claim not result.has(:fit)
 
-  columns_for(has_layout).filter(column => column != :fit)
+  columns_for(has_layout, has_fit: false)
 }
 
 fn accepted_columns(has_layout: Bool, max_flat: Warp?) -> List<Column> {
   claim result.first() == :panel
   claim result.has(:fit) == (max_flat is not none)
 
-  columns_for(has_layout)
-    .filter(column => column != :over and (max_flat is not none or column != :fit))
+  columns_for(has_layout, has_fit: max_flat is not none).filter(column => column != :over)
 }
 
 // Whether a cell says what a reader would expect under this heading.
@@ -109,6 +118,7 @@ spec fn says(text: Str, heading: Str, panel: Panel, max_flat: Warp?) -> Bool {
 }
 
 fn panel_row(panel: Panel, columns: [Column], thickness: Thickness, max_flat: Warp?) -> List<Text> {
+  proved require max_flat is not none or not columns.has(:fit)
   claim is_row_of(result, columns, panel, max_flat)
 
   columns.map(column => cell(column, panel, thickness, max_flat))
@@ -126,6 +136,7 @@ fn table_rows(
   thickness: Thickness,
   max_flat: Warp?,
 ) -> List<List<Text>> {
+  proved require max_flat is not none or not columns.has(:fit)
   claim result.size == panels.size + 1
   claim result[0] == columns.map(column => Text(column.heading))
   claim every at, panel in panels { is_row_of(result[at + 1], columns, panel, max_flat) }
@@ -136,6 +147,7 @@ fn table_rows(
 }
 
 fn panel_table(panels: [Panel], columns: [Column], thickness: Thickness, max_flat: Warp?) -> Text {
+  proved require max_flat is not none or not columns.has(:fit)
   claim panels.is_empty()
     or result == unicode.format_table(
       table_rows(panels, columns, thickness, max_flat),

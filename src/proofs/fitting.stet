@@ -112,3 +112,30 @@ pub proof fn triangle_is_accepted(grid: Grid, size_classes: Classes, label: Labe
     prove schedule.accepted.count(panel => panel.label == label) > 0
   }
 }
+
+// Whether the panel's true warp, from the grid's own points, is at most this. A triangle has none.
+pub spec fn lies_flat(label: Label, grid: Grid, max_flat: Warp) -> Bool {
+  grid.has_panel(label) and match grid.outline_of(label) {
+    :quad(corners) => not warp_exceeds(corners, max_flat.units)
+    :triangle(_) => true
+  }
+}
+
+// Rounding never sends a panel that needs clamps to the crew without them, nor the other way.
+pub proof fn fit_goes_by_true_warp(grid: Grid, size_classes: Classes, max_flat: Warp) {
+  claim if fit(grid, size_classes) returns schedule {
+    every panel in schedule.accepted {
+      (panel.fit_within(max_flat) == :flat) == lies_flat(panel.label, grid, max_flat)
+    }
+  }
+
+  if fit(grid, size_classes) returns schedule {
+    prove every panel in schedule.accepted {
+      (panel.fit_within(max_flat) == :flat) == lies_flat(panel.label, grid, max_flat)
+    } by {
+      if grid.outline_of(panel.label) is :quad(corners) {
+        geometry.rounded_warp_decides(corners, panel.warp.units, max_flat.units)
+      }
+    }
+  }
+}
