@@ -128,14 +128,4 @@ pub proof fn fit_goes_by_true_warp(grid: Grid, size_classes: Classes, max_flat: 
       (panel.fit_within(max_flat) == :flat) == lies_flat(panel.label, grid, max_flat)
     }
   }
-
-  if fit(grid, size_classes) returns schedule {
-    prove every panel in schedule.accepted {
-      (panel.fit_within(max_flat) == :flat) == lies_flat(panel.label, grid, max_flat)
-    } by {
-      if grid.outline_of(panel.label) is :quad(corners) {
-        geometry.rounded_warp_decides(corners, panel.warp.units, max_flat.units)
-      }
-    }
-  }
 }

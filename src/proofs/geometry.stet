@@ -38,7 +38,7 @@ pub proof fn one_warp(corners: Corners, a: Int, b: Int) {
   claim a == b
 }
 
-pub proof fn rounded_warp_decides(corners: Corners, warp: Int, limit: Int) {
+proof fn rounded_warp_decides(corners: Corners, warp: Int, limit: Int) {
   require is_warp(corners, warp), limit >= 0
   claim (warp > limit) == warp_exceeds(corners, limit)
 }
