@@ -44,8 +44,25 @@ A class takes the panels whose longest edge, to the nearest millimetre, is at mo
 
 **The thickness** is stated in the report and gives its `warp/t` column. It doesn't change the limits, so supply those for the glass that you're using.
 
+## Flat and bent panels
+The gaskets take up a little warp, so some panels are simply laid in, while the others need clamps. To tell them apart, add `--flat MM`, where MM is 0 or more, with up to three decimal places. Anything else gives exit code 2 and no report.
+
+An accepted panel is `flat` if its warp is at most MM, on either side of its plane, and else `bent`. Exactly MM is flat, and so is every triangle. The accepted table gains a `fit` column, and the summary gives both counts. With `--flat 7.7`, the example's report has these lines:
+
+```text
+6 panels of 8 mm glass: 3 flagged, 3 accepted (1 flat, 2 bent)
+
+Accepted
+panel  class   fit   edge    warp   limit  warp/t    yaw    pitch   roll     jig_w     jig_x      jig_y      jig_z
+A1     small   flat  1236   7.646  12.000    0.96  0.000  -13.496  5.554  0.991907  0.048112  -0.117362   0.005693
+B1     small   bent  1210   7.702  12.000    0.96  0.000   -6.843  6.041  0.996831  0.052598  -0.059596   0.003145
+C1     medium  bent  1801  11.721  20.000    1.47  0.000    1.718  6.449  0.998305  0.056241   0.014971  -0.000843
+```
+
+`--flat` never changes a verdict. A panel that's over its class's limit is flagged even if its warp is within MM, and is counted as neither flat nor bent.
+
 ## Openings, ragged edges and triangles
-The rectangle runs from A1 to the furthest column and the furthest row in the grid file. Place A1 is the space between the corners A1, B1, A2 and B2, and so on. Each place is a four-sided panel, unless it's listed in the CSV file that `--layout FILE` names. That has three columns, and may list no places:
+The rectangle runs from A1 to the furthest column and the furthest row in the grid file. Place A1 is the space between the corners A1, B1, A2 and B2, and so on. Each place is a four-sided panel, unless it's listed in the CSV file that `--layout FILE` names. That has three columns, and needs their headings even if it lists no places:
 
 - `panel` is a place's label, or a block such as `C2:D3`, from its lowest column and row to its highest.
 - `shape` is `open` or `triangle`. An open place has no glass, so it has no row in the report and no shape rule applies.
@@ -150,12 +167,15 @@ These hold for all input, in every run that doesn't crash.
 **The report**
 - Each panel has exactly one row, in the table for its verdict, and there are no other rows below the headings.
 - The label, class, edge, warp, limit and excess in a row read back as that panel's, each under its own heading. The shape, the angles and the jig rotation are that panel's too, though the word for a shape and the rounding are only tested. These proofs stop at a table's cells: lining those up as text is left to a library, and is only tested.
+- With `--flat MM`, an accepted panel's row says `flat` if its exact warp is at most MM or it's a triangle, and else `bent`. The accepted table has that column exactly when `--flat` is given, and the flagged table never does.
+- The flat and bent counts are those of the rows that say so, and add up to the accepted count. Putting them into the summary is only tested.
+- `--flat` changes no verdict, adds or drops no other column, and changes no other cell.
 - Given a valid command line, the command prints the report for the files that were named, once, and nothing else on standard output. It then exits with 1 if a panel is flagged and 0 if none is, or with 3 if the write failed. If a file is refused, it prints no report and exits with 2.
 
 ## What's only tested
 - The angles and the jig rotation, which use floating point. Tests check that they agree, and that they lay the panel on its three corners, and that all four triangles of a flat parallelogram have its rotation.
 - The parts of reading that are named above. Generated grids, and generated spellings of a number, have to read back as they were written. Generated notes, extra columns and blank rows are added to the grid and the classes, which have to read as before, or be refused for a stray quote or a repeated heading. Generated blocks have to read the same as a line for each of their places.
-- The report as text, including its summary, which columns it has, the `warp/t` column and the order of the rows. On generated roofs and walls, with and without a layout, every cell is compared with a simple model's, and each printed rotation has to give its own panel's axes. The two lists are also compared with awk's on a roof of 150,000 panels, and on a million places that each have a line in the layout.
+- The report as text, including its summary, which other columns it has, the `warp/t` column and the order of the rows and columns. On generated roofs and walls, with and without a layout or `--flat`, every cell is compared with a simple model's, and each printed rotation has to give its own panel's axes. The two lists are also compared with awk's on a roof of 150,000 panels, as are its flat and bent panels, and on a million places that each have a line in the layout.
 - The command line, and the wording of the messages. On generated roofs with squashed and crossed panels, a refusal's whole message is compared with the model's.
 - That swapped labels are caught. Generated rectangles, with some warp, have to be refused once two neighbouring labels are swapped.
 - That the program doesn't crash. That's proved only of a few parts, such as reading a label or a coordinate. Overflow is checked at run time, so it would stop the program and not give a wrong answer.
