@@ -141,36 +141,41 @@ Exactly 10 mm passes both rules, which go by the coordinates as they were read. 
 - So can a file that's cut short. One that has lost its whole last row or column reads as a smaller roof, and one that's cut inside its last number reads as another point. A layout that has lost lines reads as four-sided panels in those places, if their corners are given.
 
 ## What's proved
-These hold for all input, in every run that doesn't crash.
+These hold for all input, in every run that doesn't crash. They share three gaps:
+
+- **Splitting the files into lines and cells is only tested,** as is passing every line on. So the proofs don't rule out a lost line, or a good file being refused. "The grid", "the classes" and "the layout" below mean those that were read.
+- **"Exact" goes by the coordinates as they were read,** to six decimal places. A warp of 2.0000004 mm can count as 2 mm.
+- **The report is proved as far as its tables' cells.** Lining those up as text, and the summary above them, are only tested.
 
 **Reading**
-- A coordinate is what its digits say, to the nearest 0.000001 mm, and a number is refused only if that is out of range. Splitting the text into a sign, digits and an exponent is only tested.
-- Adding a line to the grid sets its own corner and no other, or else refuses the file. Splitting the files into lines and cells, passing every line on to the grid, the size classes or the layout, and reading the cells of a size class are only tested.
-- A line of the layout that's accepted gives its shape to its own places and no others, and they're all inside the rectangle and not listed before. A place that's called outside or listed twice really is. Reading a block from its text, and refusing a layout with no glass, are only tested.
-- With a layout, the rectangle is refused for being too large exactly when it has over 10,000,000 places.
-- With no layout, any full rectangle of corners with at least one panel makes a grid, and nothing else does. With one, such a rectangle may lack just the corners that no panel uses. Either way, the corner that's named is the first, row by row, that a panel uses and that's missing.
-- Size classes are accepted exactly when they rise, the last has no upper end and no two share a name.
+- A coordinate is what its digits say, to the nearest 0.000001 mm, and a number is refused only if it's out of range. Splitting it into a sign, digits and an exponent is only tested.
+- A line of the grid sets its own corner and no other, or else the file is refused.
+- With no layout, the corners are accepted exactly when they fill a rectangle with at least one panel. With a layout, they may lack just those that no panel uses, though working out which are unused is only tested. A refusal names the first missing corner, row by row.
+- A line of the layout that's accepted gives its shape to its own places and no others. Those are all inside the rectangle, and weren't listed before. A place that's called outside or listed twice really is. Reading a block such as `C2:D3`, and refusing a layout with no glass, are only tested.
+- With a layout, the rectangle is refused as too large exactly when it has over 10,000,000 places.
+- Size classes are accepted exactly when their `max_edge` rises from each to the next, the last leaves it blank and no two share a name. Reading a class's name and numbers is only tested.
 - Parsing a label and printing it gives back the same text, and every printed label parses back to itself.
 
-**Fitting,** from the coordinates as they were read
+**Fitting**
 - Every place is counted exactly once: as open if the layout says so, and else as flagged or accepted.
-- A panel is measured at its own corners, and four-sided neighbours share the corners of their common edge.
-- A panel's figures and verdict depend only on its shape, its own corners and the size classes. So no layout changes those of a four-sided panel, and a triangle's unused corner changes nothing.
-- A triangle has a warp of 0, and is accepted.
-- Every whole length falls in exactly one class.
-- A panel is flagged if and only if its exact warp exceeds the limit of its class, and that is the class of its longest edge.
+- Every whole length falls in exactly one class, and a panel's class is that of its longest edge.
+- A panel is flagged if and only if its exact warp exceeds the limit of its class.
 - Its warp, and how far over a flagged panel is, are the exact lengths rounded up to 0.001 mm.
-- Its rotation is the one that was worked out from its own corners. That the working is right is only tested.
-- A grid is refused for its shape exactly when a panel has no plane or a four-sided one isn't convex, by the rules above. The refusal holds the first such panel, row by row, and the rule that it breaks. Putting those into the message is only tested.
+- A triangle has a warp of 0, and is accepted.
+- A panel is measured at its own corners, and four-sided neighbours share the corners of their common edge.
+- A panel's figures and verdict depend only on its shape, its own corners and the classes. So a layout changes nothing for a four-sided panel, and a triangle's unused corner changes nothing.
+- A panel's rotation comes from its own corners. That the angles and the jig rotation are right is only tested.
+- A grid is refused for its shape exactly when a panel has no plane or a four-sided one isn't convex, by the rules above. It's refused for the first such panel, row by row, and for a rule that this panel breaks. Putting those into the message is only tested.
 - A four-sided panel whose longest edge rounds to less than 10 mm, as in a grid in metres, has no plane. One whose fourth corner lies on B1 or A2 always counts as convex.
 
 **The report**
 - Each panel has exactly one row, in the table for its verdict, and there are no other rows below the headings.
-- The label, class, edge, warp, limit and excess in a row read back as that panel's, each under its own heading. The shape, the angles and the jig rotation are that panel's too, though the word for a shape and the rounding are only tested. These proofs stop at a table's cells: lining those up as text is left to a library, and is only tested.
+- A row's `panel`, `class`, `edge`, `warp`, `limit` and `over` are that panel's, each under its own heading. So are its shape, angles and jig rotation, though the word for a shape and the rounding of a rotation are only tested.
 - With `--flat MM`, an accepted panel's row says `flat` if its exact warp is at most MM or it's a triangle, and else `bent`. The accepted table has that column exactly when `--flat` is given, and the flagged table never does.
-- The flat and bent counts are those of the rows that say so, and add up to the accepted count. Putting them into the summary is only tested.
-- `--flat` changes no verdict, adds or drops no other column, and changes no other cell.
-- Given a valid command line, the command prints the report for the files that were named, once, and nothing else on standard output. It then exits with 1 if a panel is flagged and 0 if none is, or with 3 if the write failed. If a file is refused, it prints no report and exits with 2.
+- The flat and bent counts are those of the rows that say so, and add up to the accepted count.
+- `--flat` changes no verdict, no other column and no other cell.
+- If the command line is valid and no file is refused, the command prints the report for those files once, and nothing else on standard output. It then exits with 1 if a panel is flagged and 0 if none is, or with 3 if the write failed.
+- If a file is refused, it prints no report and exits with 2.
 
 ## What's only tested
 - The angles and the jig rotation, which use floating point. Tests check that they agree, and that they lay the panel on its three corners, and that all four triangles of a flat parallelogram have its rotation.
