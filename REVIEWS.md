@@ -53,3 +53,50 @@ Accepted in earlier tickets, and still giving no warning:
 - **Swapped labels.** Take two level 1000 mm panels side by side, and raise B2 and C2 by 14 mm, so that A1 is flagged. Swap the letters B and C, and both are accepted, though one is now folded back over the other, with a roll of 179°. Swapping two of a triangle's labels turns it face down.
 - **A tapered panel's numbering.** README.md's trapezoid is accepted at 10 mm from one end, and flagged at 19.998 mm from the other.
 - **The thickness.** A warp of 11 mm is accepted in 19 mm glass, by the same limit as in 8 mm glass.
+
+## 2027-01-07, a second review, of 0c51ce0
+The code is the same as above, and that bug is still there. This review found two more ways to lose a line without warning. Both are close to that bug, and each needs two slips in one file. There was no wrong figure or verdict for well-formed files, and no panic.
+
+### What was tried
+- 6,000 random layouts, most of them with mistakes or missing corners, and with blank rows and notes of several lines. Each refusal named the mistake, place and line that a separate model did.
+- 20,000 class files and layouts with stray quotes and ditto marks in ignored columns, where no line is short. Only those with a stray quote in a layout's heading lost a line (bug 2).
+- 60 roofs, each turned and mirrored 48 ways and moved by up to 10¹² mm. No figure or verdict changed, and both forms of each rotation turned with the roof.
+- About 130 odd spellings of `max_edge`, `max_warp`, headings, line breaks and options.
+- Large input of odd shapes: an unclosed quote or CR endings in a million lines, a million blank rows, 500,000 columns, 200,000 classes and a coordinate of 20 million digits. The slowest was a million panels with 6,000 classes, at 18 seconds.
+- Slow and non-blocking pipes, a limit on the report file's size, and file names that aren't UTF-8.
+
+### Bug 1: ditto marks hide a size class if a lone CR ends the line between them
+Use the first review's grid of one panel. Every line of these classes has all of its cells, but the `medium` line ends in a CR, as on an old Mac, and the others in LF:
+
+    printf 'class,max_edge,max_warp,source\nsmall,500,5,Acme\nmedium,800,8,"\rlarge,1500,12,"\nhuge,,30,Acme\n' > classes.csv
+    tmp/main grid.csv --classes classes.csv --thickness 8
+
+**The right answer** is exit 2 and no report, by rule 6 in NOTES.md and its rule on ditto marks. The file is refused with an LF for the CR, or with `Acme` for the ditto marks. A1 belongs in `large`, where it's 3 mm over its limit.
+
+**The program** loses `large`, accepts A1 as `huge` with a limit of 30, and exits with 0. Such a file will be rare, since a CR anywhere outside quotes is refused.
+
+### Bug 2: a stray quote in a layout's heading can hide all of its lines
+Use a level grid of 3 × 3 corners, 1000 mm apart, with example/classes.csv. This layout has a stray quote in a heading, and an inch mark in an earlier column of its last line:
+
+    panel,shape,without,why,"note
+    B2,open,,hatch,checked
+    A1,open,,vent 24",checked
+
+**The right answer** is exit 2 and no report, by the same two rules: the quote runs over three lines that each have enough commas to be a row. Either quote alone is refused, and so are both if they're in the same column. With neither, the summary is `2 panels of 8 mm glass: 0 flagged, 2 accepted; 2 left open`.
+
+**The program** says `4 panels of 8 mm glass: 0 flagged, 4 accepted; 0 left open`, lists both openings as glass, and exits with 0.
+
+### For the owner to decide
+These are in addition to the first review's list. Each follows the documents, or could fairly be wanted. Unless it says otherwise, each was tried on the first review's grid with example/classes.csv.
+
+These give no warning:
+- **`--layout` given twice** drops the first file, as NOTES.md says of any option. With the openings in one file and the triangles in a second, the openings are listed as glass. A value that's overridden isn't checked either, so `--flat abc --flat 2` runs.
+- **More warp can get a panel accepted,** since warp lengthens its edges. A square of 1500.4 mm is `small` and flagged with a warp of 13 or 17 mm. With 18 or 19 mm, its edge rounds to 1501, and it's accepted as `medium`.
+- **A class that's commented out still counts.** With `# small,1200,20` above `small,1500,12`, A1 is accepted, in a class named `# small`.
+- **A class file that has lost a line** gives those panels the next class's limit. Without `small`, A1 is accepted as `medium`.
+- **A decimal comma can spill into an ignored column.** Under `corner,x,y,z,note`, the line `B2,1000,1000,12,9` has a z of 12, and A1 is accepted. With no `note` column, it's refused.
+
+These are refused, though the user has made no real mistake:
+- **A `max_edge` of `1500.000`** "must be a whole number", though `1500.0`, `1500.00` and `1500.0000` are read. A sheet that's formatted to `max_warp`'s three places would have it.
+- **A last column that's all open needs a corner,** since the rectangle ends at the furthest one. On the grid of 3 × 3 corners, `C1:C2,open,` is "outside", though README.md's ragged roof leaves out all of column A's corners.
+- **A note of two lines with several commas,** such as an address, is taken for a ditto mark. A row whose cells are all `" "` isn't skipped as blank.
