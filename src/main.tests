@@ -108,6 +108,70 @@ test "ditto marks in a note can't hide a size class" with scenarios {
   })
 }
 
+// One level square of 1000 mm, with a warp of 15 mm.
+const warped_square = "corner,x,y,z\nA1,0,0,0\nB1,1000,0,0\nA2,0,1000,0\nB2,1000,1000,15\n"
+
+const four_squares = """
+  corner,x,y,z
+  A1,0,0,0
+  B1,1000,0,0
+  C1,2000,0,0
+  A2,0,1000,0
+  B2,1000,1000,0
+  C2,2000,1000,0
+  A3,0,2000,0
+  B3,1000,2000,0
+  C3,2000,2000,0
+  """
+
+fn run_classes(text: Str) -> CommandResult {
+  write_file("roof.csv", warped_square)
+  write_file("classes.csv", text)
+  run_command(usual_arguments)
+}
+
+fn unclosed_quote(file: Str, line: Int) -> CommandResult {
+  refusal(
+    "{file}: a quote isn't closed, on line {line} (a cell can't have a line break, so look for a ditto mark or a note of several lines)"
+  )
+}
+
+test "ditto marks can't hide a size class after a short line" with scenarios {
+  with_example(() => {
+    expect run_classes("""
+      class,max_edge,max_warp,source,note
+      small,500,5,Acme,
+      medium,800,8,"
+      large,1500,12,",checked
+      huge,,30,Acme,
+      """)
+      == unclosed_quote("classes.csv", 3)
+  })
+}
+
+test "ditto marks can't hide a size class after a lone CR" with scenarios {
+  with_example(() => {
+    expect run_classes(
+      "class,max_edge,max_warp,source\nsmall,500,5,Acme\nmedium,800,8,\"\rlarge,1500,12,\"\nhuge,,30,Acme\n"
+    ) == unclosed_quote("classes.csv", 3)
+  })
+}
+
+test "a stray quote in a heading can't hide a layout's openings" with scenarios {
+  with_example(() => {
+    write_file("roof.csv", four_squares)
+    write_file(
+      "layout.csv",
+      """
+        panel,shape,without,why,"note
+        B2,open,,hatch,checked
+        A1,open,,vent 24",checked
+        """,
+    )
+    expect run_command("{usual_arguments} --layout layout.csv") == unclosed_quote("layout.csv", 1)
+  })
+}
+
 // Runs the command on these lines of a grid, with the example's classes.
 fn run_grid(lines: [Str], options: Str = "") -> CommandResult {
   write_file("roof.csv", "corner,x,y,z\n{lines.join("\n")}\n")
