@@ -231,6 +231,7 @@ test "a mistake in the classes is explained" {
 }
 
 const layout_header = "panel,shape,without\n"
+const three_places = "panel,shape,without\nA1,open,\nB1,triangle,B1\nC2:D3,open,\n"
 const four_by_three = Rectangle { columns: 4, rows: 3 }
 
 fn layout_error(text: Str) -> Text {
@@ -247,6 +248,51 @@ test "a layout is read by the same rules as the other files" {
   expect layout_error("panel,shape,without,Shape\n") == "two columns have the same name, on line 1"
   expect layout_error("panel,shape,without,note\nA1,open,,\"\nB1,open,,\"\n")
     == "a quote on line 2 runs on into what looks like another row (is it a ditto mark?)"
+}
+
+// How a line may end, under two headings that are ignored.
+const endings = [
+  ",Acme,",
+  `,"a, b","6"""`,
+  ",Acme",
+  `,"`,
+  `,",`,
+  `,,"`,
+  `,",checked`,
+  `,why,"note`,
+  `,vent 24",checked`,
+  `,"a,b,c,d,e`,
+]
+
+// Every line has a note, and two of them have any of those endings. The first may end in a CR.
+fn with_slips(plain: Str) -> Text {
+  first = each(0..3)
+  second = each(first + 1..4)
+  var text = ""
+  for at, line in plain.lines() {
+    text.add(line)
+    text.add(
+      if at == first or at == second { endings[each(0..endings.size)] } else { ",Acme,note" }
+    )
+    text.add(if at == first { each("\n", "\r") } else { "\n" })
+  }
+
+  text
+}
+
+test "no two slips in the notes can lose a corner" {
+  points = read_corners(with_slips(square)) catch _ { return }
+  expect points == read_corners(square)
+}
+
+test "no two slips in the notes can lose a size class" {
+  size_classes = read_classes(with_slips(three_classes)) catch _ { return }
+  expect size_classes.all == read_classes(three_classes).all
+}
+
+test "no two slips in the notes can lose a line of the layout" {
+  layout = read_layout(with_slips(three_places), four_by_three) catch _ { return }
+  expect layout == read_layout(three_places, four_by_three)
 }
 
 test "a layout may list nothing, but it needs its headings" {

@@ -32,8 +32,26 @@ fn refuse_run_on(row: [Text], line: Int) {
   if full_lines > 1 { fail RunOnQuote { line } }
 }
 
+// Whether the text has no CR or LF but its own ending.
+spec fn is_one_line(text: [u8]) -> Bool {
+  every at in 0..text.size {
+    (text[at] != '\n' or at == text.size - 1)
+      and (text[at] != '\r' or (at == text.size - 2 and text[at + 1] == '\n'))
+  }
+}
+
+// Whether the reader has taken one line at a time, and none of them left a quote open. So no cell
+// has a line break, and no row has swallowed another.
+spec fn kept_lines_apart() -> Bool {
+  every csv.LineReader.add_line(reader, line) returned _ {
+    is_one_line(line) and not reader.is_mid_row()
+  }
+}
+
 // Reads the headings. `columns` are the ones that the caller needs, and only those can't repeat.
 pub fn Sheet.new(text: Str, columns: [Text]) -> Sheet {
+  claim if succeeds { kept_lines_apart() }
+
   options = csv.Options {
     leniency: csv.Leniency { trim_around_quotes: true },
     header_rules: csv.HeaderRules { duplicate_names: :first },
@@ -85,6 +103,8 @@ fn add_line(edit reader: csv.LineReader, line: Str) -> Bool {
 
 // Moves to the next row, or returns false if there's none.
 pub fn Sheet.next(edit self) -> Bool {
+  claim if succeeds { kept_lines_apart() }
+
   // A row with a mistake is never skipped.
   claim if succeeds {
     csv.LineReader.add_line never returned :invalid(_)
