@@ -16,6 +16,8 @@
 10. With `--flat MM`, an accepted panel is flat if its warp is at most MM, on either side of its plane, and else bent. So every triangle is flat. Once the coordinates have been read to six places, no rounding calls a panel flat that's over MM.
 11. The flat and bent counts are those of the rows that say so, and add up to the accepted count.
 12. `--flat` changes no panel's class, edge, warp or rotation.
+13. If there's a report, every line below the headings that isn't blank, in every file that was named, was read as a row of its own.
+14. Text in an ignored column may get a file refused, but never changes a report.
 
 ## Other rules
 - The thickness changes no verdict. The engineer supplies limits that suit the glass.
@@ -41,5 +43,5 @@
 - The layout needs its `without` column even if it has no triangles.
 - In every file, a heading's case and the spaces around a cell don't matter, and other columns are ignored. Only a heading that's read can't be given twice.
 - A row with nothing in any cell, such as `,,,`, is skipped.
-- A cell in quotes may have several lines. But if two lines of one row each have enough commas to be a row, the file is refused, since a ditto mark or a stray quote would otherwise hide a corner or a class.
+- A message numbers a file's lines by their LFs. A lone CR outside quotes refuses the file too, unless its row is blank.
 - Each list in the report goes row by row, and a list with no panels says `none`.

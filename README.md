@@ -31,6 +31,8 @@ It exits with 0 if no panel is flagged, 1 if any is, 2 for bad input and 3 if th
 ## Input
 All lengths are in millimetres. The files are UTF-8, with commas between their cells.
 
+A cell in quotes may hold commas and doubled quotes, as in `"vent, 24"""`. But in every file, headings included, a quote must close on the line where it opens, and no cell may hold an LF or a CR. Otherwise the file is refused, and the message names that line. **So a real note of several lines is refused too,** since nothing can tell it from rows that lie between two ditto marks.
+
 **The grid** is a CSV file with the columns `corner,x,y,z`, and a line for each corner, in any order. Corners are labelled like a spreadsheet's cells (A1, B1, …, Z1, AA1), and must fill a rectangle that starts at A1, unless a layout says otherwise. Coordinates can be up to ±10¹², and are rounded to six decimal places as they're read.
 
 **The size classes** are a CSV file too, from the smallest to the largest:

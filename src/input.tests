@@ -18,6 +18,10 @@ fn classes_error(text: Str) -> Text {
   "no error"
 }
 
+fn unclosed_quote(line: Int) -> Text {
+  "a quote isn't closed, on line {line} (a cell can't have a line break, so look for a ditto mark or a note of several lines)"
+}
+
 test "a spreadsheet's export is read, with its rows and columns in any order" {
   text = "\u{feff}Z, X, Y, Corner, note\r\n5, 1e3, 1000, B2, ridge\r\n0,0,0,A1,\r\n\r\n0,0,1000,A2,\r\n0,1000,0,B1,"
   expect read_grid(text).points == read_grid(square).points
@@ -58,16 +62,16 @@ test "a mistake in the grid is explained" {
     == "a row has a different number of cells than the header, on line 6"
   expect grid_error("corner,x,y\nA1,0,0") == "z: there's no column with this name, on line 2"
   expect grid_error("corner,x,y,z,Z\nA1,0,0,0,9") == "two columns have the same name, on line 1"
-  expect grid_error(square + "\"A3,0,2000,0\nB3,1000,2000,0") == "a quote isn't closed, on line 6"
+  expect grid_error(square + "\"A3,0,2000,0\nB3,1000,2000,0") == unclosed_quote(6)
   expect grid_error("") == "a grid needs at least two columns and two rows of corners"
 }
 
 // What people type in a column of notes.
-table Note     | typed: Str      | is_valid_csv: Bool {
+table Note     | typed: Str      | is_allowed: Bool {
   empty        | ""              | true
   plain        | "ridge"         | true
   quoted       | `"6"", or so"`  | true
-  two_lines    | "\"see\nS-12\"" | true
+  two_lines    | "\"see\nS-12\"" | false
   ditto        | `"`             | false
   spaced_ditto | ` " `           | false
   inches       | `6"`            | false
@@ -93,7 +97,7 @@ test "whatever its notes say, a grid is read whole or refused" (
 ) {
   plain = square + "A3,0,2000,0\nB3,1000,2000,90\n"
   grid = read_grid(with_notes(plain.lines(), notes, column)) catch _ {
-    expect notes.any(note => not note.is_valid_csv)
+    expect notes.any(note => not note.is_allowed)
     return
   }
 
@@ -105,7 +109,7 @@ test "whatever their notes say, the classes are all read or refused" (
   column: NoteColumn,
 ) {
   size_classes = read_classes(with_notes(three_classes.lines(), notes, column)) catch _ {
-    expect notes.any(note => not note.is_valid_csv)
+    expect notes.any(note => not note.is_allowed)
     return
   }
 
@@ -202,8 +206,12 @@ test "a spreadsheet's blank row is skipped, and still counts as a line" {
   expect grid_error(",,,\n{square},,,\n,0,0,0") == `"" isn't a label such as A1 or AB12, on line 8`
 }
 
-test "a line inside a quoted cell is never taken for a blank row" {
-  expect read_classes(class_header + "\"S\n,\nM\",,12").all[0].name == "S\n,\nM"
+test "a cell of several lines is refused where its quote opens" {
+  cell = each("\"S\n,\nM\"", "\"see\r\nS-12\"", "\"see\rS-12\"", "\"S\r\"")
+  expect classes_error("{class_header}{cell},,12") == unclosed_quote(2)
+  expect classes_error("\nclass,max_edge,max_warp,{cell}\nS,,12,") == unclosed_quote(2)
+  expect grid_error("corner,x,y,z,note\nA1,0,0,0,\nB1,1000,0,0,{cell}\n") == unclosed_quote(3)
+  expect layout_error("panel,shape,without,note\nA1,open,,{cell}\n") == unclosed_quote(2)
 }
 
 test "two columns that are ignored may have the same heading" {
@@ -241,13 +249,12 @@ fn layout_error(text: Str) -> Text {
 
 test "a layout is read by the same rules as the other files" {
   text =
-    "\u{feff}Without, note, SHAPE ,panel\r\n,,,\r\n ,\"see\nS-12\", open , \"C2:D3\"\r\n,,open,A1"
+    "\u{feff}Without, note, SHAPE ,panel\r\n,,,\r\n ,\"see, S-12\", open , \"C2:D3\"\r\n,,open,A1"
   layout = read_layout(text, four_by_three)
   expect ["A1", "B1", "C2", "D3"].map(name => layout.shape_at(label(name)))
     == [:open, :quad, :open, :open]
   expect layout_error("panel,shape,without,Shape\n") == "two columns have the same name, on line 1"
-  expect layout_error("panel,shape,without,note\nA1,open,,\"\nB1,open,,\"\n")
-    == "a quote on line 2 runs on into what looks like another row (is it a ditto mark?)"
+  expect layout_error("panel,shape,without,note\nA1,open,,\"\nB1,open,,\"\n") == unclosed_quote(2)
 }
 
 // How a line may end, under two headings that are ignored.

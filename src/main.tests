@@ -102,9 +102,7 @@ test "ditto marks in a note can't hide a size class" with scenarios {
         large,,30,laminated
         """,
     )
-    expect run_command(usual_arguments) == refusal(
-      "classes.csv: a quote on line 3 runs on into what looks like another row (is it a ditto mark?)"
-    )
+    expect run_command(usual_arguments) == unclosed_quote("classes.csv", 3)
   })
 }
 

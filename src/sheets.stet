@@ -8,11 +8,11 @@ const byte_order_mark = "\u{feff}"
 // `rest` is the text that the reader hasn't been given yet.
 pub type Sheet { reader: csv.LineReader, rest: Str }
 
-pub data RunOnQuote { line: Int }
+pub data UnclosedQuote { line: Int }
 
-pub RunOnQuote is Shown {
+pub UnclosedQuote is Shown {
   fn text(self) -> Text {
-    "a quote on line {@line} runs on into what looks like another row (is it a ditto mark?)"
+    "a quote isn't closed, on line {@line} (a cell can't have a line break, so look for a ditto mark or a note of several lines)"
   }
 }
 
@@ -22,14 +22,6 @@ pub MissingHeading is Shown {
   fn text(self) -> Text {
     "{@column}: there's no column with this name, on line {@line}"
   }
-}
-
-// To CSV, all that's between two ditto marks is one cell, and the row in it would be lost. So a row
-// may have several lines, as a long note does, but only one with enough cells to be a row itself.
-fn refuse_run_on(row: [Text], line: Int) {
-  if not row.any(cell => cell.has('\n')) { return }
-  full_lines = row.join(",").lines().count(text => text.split(',').count() >= row.size)
-  if full_lines > 1 { fail RunOnQuote { line } }
 }
 
 // Whether the text has no CR or LF but its own ending.
@@ -63,7 +55,6 @@ pub fn Sheet.new(text: Str, columns: [Text]) -> Sheet {
     _ = add_line(edit reader, next_line(edit rest).lower_ascii())
   }
 
-  refuse_run_on(reader.names, reader.line)
   if columns.any(column => reader.names.count(name => name.trim() == column) > 1) {
     fail csv.ParseError { line: reader.line, kind: :duplicate_column }
   }
@@ -93,37 +84,36 @@ fn is_blank_row(line: Str) -> Bool { line.split(',').all(cell => cell.trim() is 
 // Returns whether the line completed a row.
 fn add_line(edit reader: csv.LineReader, line: Str) -> Bool {
   // The reader skips an empty line, but still counts it.
-  is_skipped = not reader.is_mid_row() and is_blank_row(line)
-  match reader.add_line(if is_skipped { "\n" } else { line }) {
-    :row => true
-    :need_input => false
-    :invalid(kind) => fail csv.ParseError { line: reader.error_line(), kind }
+  given = if is_blank_row(line) { "\n" } else { line }
+  outcome = reader.add_line(given)
+  if outcome is :invalid(kind) { fail csv.ParseError { line: reader.error_line(), kind } }
+
+  // To CSV, all that's between two ditto marks is one cell, and any rows in it would be lost. The
+  // reader has refused a lone CR unless it's in quotes.
+  if reader.is_mid_row() or given.trim_suffix("\r\n").has('\r') {
+    fail UnclosedQuote { line: reader.line }
   }
+
+  outcome is :row
 }
 
 // Moves to the next row, or returns false if there's none.
 pub fn Sheet.next(edit self) -> Bool {
-  claim if succeeds { kept_lines_apart() }
+  claim if succeeds { kept_lines_apart() and (result or @rest.is_empty()) }
 
   // A row with a mistake is never skipped.
   claim if succeeds {
-    csv.LineReader.add_line never returned :invalid(_)
-      and csv.LineReader.end never returned :invalid(_)
-      and refuse_run_on never failed
+    csv.LineReader.add_line never returned :invalid(_) and add_line never failed
   }
 
   while not @rest.is_empty() {
-    if add_line(edit @reader, next_line(edit @rest)) {
-      refuse_run_on(@reader.row, @reader.line)
-      return true
-    }
+    if add_line(edit @reader, next_line(edit @rest)) { return true }
   }
 
-  if @reader.end() is :invalid(kind) { fail csv.ParseError { line: @reader.error_line(), kind } }
   false
 }
 
-// The line on which the current row starts.
+// The number of the current row's line.
 pub fn Sheet.line(self) -> Int { @reader.line }
 
 pub fn Sheet.decode<T: csv.Csv + Owned>(self) -> T {

@@ -53,7 +53,7 @@ fn reading(text: Str) -> Reading {
   } catch e {
     line = match e {
       csv.ParseError(error) => error.line
-      RunOnQuote(error) => error.line
+      UnclosedQuote(error) => error.line
     }
 
     return Reading { rows, refused_at: line }
