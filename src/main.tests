@@ -72,6 +72,32 @@ test "a bad command line is refused" with scenarios {
   })
 }
 
+test "a second layout can't drop the first" with scenarios {
+  with_example(() => {
+    write_file("roof.csv", four_squares)
+    write_file("openings.csv", "panel,shape,without\nA1,open,\n")
+    write_file("triangles.csv", "panel,shape,without\nB2,triangle,C3\n")
+    expect run_command("{usual_arguments} --layout openings.csv --layout triangles.csv")
+      == refusal("--layout was given twice (see --help)")
+  })
+}
+
+test "no option can be given twice, even with the same value" with scenarios {
+  with_example(() => {
+    write_file("layout.csv", "panel,shape,without\n")
+    arguments = "{usual_arguments} --layout layout.csv --flat 2"
+    (option, value) = each(
+      ("--classes", "classes.csv"),
+      ("--thickness", "8"),
+      ("--layout", "layout.csv"),
+      ("--flat", "2"),
+      ("--flat", "3"),
+    )
+    expect run_command(each("{arguments} {option} {value}", "{option}={value} {arguments}"))
+      == refusal("{option} was given twice (see --help)")
+  })
+}
+
 test "a mistake names its file, and gives no report" with scenarios {
   with_example(() => {
     // Only the last panel is at fault.
