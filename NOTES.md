@@ -35,7 +35,6 @@
 - A label is read only as it prints, so `a1` and `A01` are refused.
 - A corner that is given twice refuses the grid, even if no panel uses it, and two classes can't share a name.
 - `--flat` is read as `--thickness` is, by its value. So `1.5000`, `.5` and `1e1` pass, and a number too large to hold, over about 9 × 10¹⁵, is refused.
-- An option that's given twice takes its last value.
 - Only the first mistake in the input is reported. A mistake in the classes or in a line of the grid, or a rectangle that's too small or too large, comes before one in the layout.
 - A line of the layout is checked for its label or block, its shape, its `without`, a place that's outside and a place that's listed twice, in that order. A block that's outside is named by its last place, and one that overlaps an earlier line by the first place that they share, row by row.
 - A shape is read only in lower case, and a block has no spaces around its colon. A block may be a single place, as in `B2:B2`.

@@ -26,6 +26,8 @@ B1     small   1210   7.702  12.000    0.96  0.000   -6.843  6.041  0.996831  0.
 C1     medium  1801  11.721  20.000    1.47  0.000    1.718  6.449  0.998305  0.056241   0.014971  -0.000843
 ```
 
+An option that's given twice is refused, even with the same value. So put the openings and the triangles in one layout.
+
 It exits with 0 if no panel is flagged, 1 if any is, 2 for bad input and 3 if the report couldn't be written. A million panels take 3 to 4 seconds and 600 to 900 MB, with or without a layout. Ten million, the most that a layout allows, take about 40 seconds and 8 GB.
 
 ## Input

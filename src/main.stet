@@ -144,7 +144,7 @@ fn main() -> u8 {
       and result == if schedule.flagged.is_empty() { 0 } else { 1 }
   }
 
-  options = cli.read<Options>("glazefit") catch e { return cli.report(e) }
+  options = cli.read<Options>("glazefit", reject_repeats: true) catch e { return cli.report(e) }
   schedule = fit_files(options) catch e { return report_error(2, e.message) }
   io.write_stdout(report.render(schedule, options.thickness, options.flat)) catch e {
     return report_error(3, "the report is incomplete: {e.unquoted()}")
