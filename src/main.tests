@@ -196,6 +196,14 @@ test "a stray quote in a heading can't hide a layout's openings" with scenarios 
   })
 }
 
+test "a class that's commented out can't accept a panel" with scenarios {
+  with_example(() => {
+    expect run_classes(
+      "class,max_edge,max_warp\n# small,1200,20\nsmall,1500,12\nmedium,2500,20\nlarge,,30\n"
+    ) == refusal("classes.csv: class: can't begin with #, on line 2")
+  })
+}
+
 // Runs the command on these lines of a grid, with the example's classes.
 fn run_grid(lines: [Str], options: Str = "") -> CommandResult {
   write_file("roof.csv", "corner,x,y,z\n{lines.join("\n")}\n")
