@@ -302,6 +302,38 @@ test "no two slips in the notes can lose a line of the layout" {
   expect layout == read_layout(three_places, four_by_three)
 }
 
+// Puts the mark at the start of one line, with any of the columns coming first.
+fn with_comment(plain: Str, line_number: Int, mark: Str) -> Text {
+  first = each(0..plain.lines()[0].split(',').count())
+  quote = each("", `"`)
+  var text = ""
+  for at, line in plain.lines() {
+    var cells = line.split(',').map(cell => Text(cell))
+    cells.swap(0, first)
+    if at + 1 == line_number { cells[0] = "{quote}{mark}{cells[0]}{quote}" }
+    text.add("{cells.join(",")}\n")
+  }
+
+  text
+}
+
+test "a line that's commented out is refused, in every file" {
+  line = each(2..=4)
+  mark = each("", " ", "\t ", "\u{a0}", "\u{feff}") + each("#", "# ", "##")
+  message = match each("grid", "classes", "layout") {
+    "grid" => grid_error(with_comment(square, line, mark))
+    "classes" => classes_error(with_comment(three_classes, line, mark))
+    else => layout_error(with_comment(three_places, line, mark))
+  }
+
+  expect message.ends_with(", on line {line}")
+}
+
+test "a # later in a class's name is part of it" {
+  name = each("medium#2", "S #", "é#")
+  expect read_classes("{class_header}{name},,12").all[0].name == name
+}
+
 test "a layout may list nothing, but it needs its headings" {
   expect read_layout(layout_header + each("", ",,\n"), four_by_three) == Layout(four_by_three)
   expect layout_error(each("", "B1,open,\n", "B1,open,\nC1,open,\n"))
