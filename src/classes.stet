@@ -2,7 +2,11 @@
 import csv
 import ./geometry { Warp, WholeMillimetres }
 
-pub type Name = Text where not it.is_blank(), "can't be blank"
+pub type Name = Text
+  where not it.is_blank(), "can't be blank", not is_comment(it), "can't begin with #"
+
+// A class that's commented out would otherwise still count, with the mark as part of its name.
+fn is_comment(text: Str) -> Bool { text.cut('#') is (before, some(_)) and before.is_blank() }
 
 // A class starts a millimetre above the one before it, and the first starts at 0. So there's no way
 // to write a gap or an overlap.
