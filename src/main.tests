@@ -284,6 +284,40 @@ fn report_of(exit_code: u8, summary: Str, lists: Str) -> CommandResult {
   CommandResult { exit_code, stdout: "{summary}\n{legend}\n\n{lists}\n" }
 }
 
+test "a max_edge may show three places, to suit max_warp" with scenarios {
+  with_example(() => {
+    write_file(
+      "classes.csv",
+      "class,max_edge,max_warp\nsmall,800.000,8.000\nmedium#2,1500.000,12.000\nlarge,,30.000\n",
+    )
+    corners = [
+      "A1,0,0,0", "B1,800,0,0", "C1,2300,0,0", "D1,3801,0,0", "A2,0,800,0", "B2,800,800,10",
+      "C2,2300,800,0", "D2,3801,800,14",
+    ]
+    expect run_grid(corners) == report_of(
+      1,
+      "3 panels of 8 mm glass: 1 flagged, 2 accepted",
+      """
+        Flagged
+        panel  class  edge    warp  limit   over  warp/t    yaw  pitch   roll     jig_w     jig_x     jig_y     jig_z
+        A1     small   800  10.000  8.000  2.000    1.25  0.000  0.000  0.000  1.000000  0.000000  0.000000  0.000000
+
+        Accepted
+        panel  class     edge    warp   limit  warp/t    yaw  pitch   roll     jig_w     jig_x     jig_y     jig_z
+        B1     medium#2  1500  10.000  12.000    1.25  0.000  0.000  0.716  0.999980  0.006250  0.000000  0.000000
+        C1     large     1501  14.000  30.000    1.75  0.000  0.000  0.000  1.000000  0.000000  0.000000  0.000000
+        """,
+    )
+  })
+}
+
+test "a max_edge of 2.000 may mean 2000, so it's refused" with scenarios {
+  with_example(() => {
+    expect run_classes("class,max_edge,max_warp\nsmall,1.000,12\nmedium,2.000,20\nlarge,,30\n")
+      == refusal("classes.csv: max_edge: must be a whole number, on line 2")
+  })
+}
+
 const strip = [
   "A1,0,0,0", "B1,1200,0,100", "C1,2400,0,150", "D1,3600,0,100",
   "A2,0,1200,50", "B2,1200,1200,158", "C2,2400,1200,248", "D2,3600,1200,188",
