@@ -194,6 +194,31 @@ test "classes are read in order" {
   ]
 }
 
+type Places = Int where 0 <= it <= 6
+type Edge = Int where 0 <= it <= 999_999_999_999_999
+
+// `last_digit` ends the fraction, whose other digits are zeros.
+fn check_max_edge(whole: Edge, places: Places, last_digit: Int) {
+  fraction = if places == 0 { "" } else { ".{last_digit.zero_pad(places)}" }
+  text = "{class_header}S,{each("", " ", "+", "00")}{whole}{fraction},12\nL,,30"
+  if (places > 0 and last_digit != 0) or (places == 3 and whole < 100) {
+    expect classes_error(text) == "max_edge: must be a whole number, on line 2"
+  } else {
+    expect read_classes(text).all[0].max_edge == whole
+  }
+}
+
+test "a max_edge is read by its value, unless it may mean a thousand times that" (
+  whole: Edge,
+  places: Places,
+) {
+  check_max_edge(whole, places, last_digit: each(0, 5))
+}
+
+test "three decimals are read from 100 up" {
+  check_max_edge(each(0, 2, 99, 100, 101, 999, 1000), places: each(0..=6), last_digit: each(0, 1))
+}
+
 test "spaces around a cell in quotes don't matter" {
   expect read_classes(`"class", "max_edge", "max_warp"` + "\n\t\"any, toughened\" , , \"12\" ").all
     == [SizeClass { name: "any, toughened", max_edge: none, max_warp: 12 }]
@@ -232,6 +257,9 @@ test "a mistake in the classes is explained" {
     ("S,,", "max_warp: is empty, but must be a number with at most 3 decimal places"),
     ("S,,1.0005", "max_warp: must be a number with at most 3 decimal places"),
     ("S,1.5,1", "max_edge: must be a whole number"),
+    ("S,.000,1", "max_edge: must be a whole number"),
+    ("S,1.500.000,1", "max_edge: must be a whole number"),
+    ("S,1500.0.000,1", "max_edge: must be a whole number"),
     ("S,-1,1", "max_edge: must be at least 0"),
     (",,1", "class: can't be blank"),
   )
