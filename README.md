@@ -46,6 +46,8 @@ A cell in quotes may hold commas and doubled quotes, as in `"vent, 24"""`. But i
 
 A class takes the panels whose longest edge, to the nearest millimetre, is at most `max_edge` and too long for the class before. The last class leaves `max_edge` blank, and takes the rest. `max_warp` is the allowed twist, with up to three decimal places. These limits are only an example.
 
+`max_edge` is a whole number, and may have zeros after a point, as in `1500.00` or `800.000`. But one that's under 100 and has exactly three decimals, such as `2.000`, is refused, since it may mean 2000. So is any with a real fraction.
+
 No file has comments, so delete a line that you don't want. A class whose name begins with `#`, spaces aside, is refused. A `#` later in a name is fine.
 
 **The thickness** is stated in the report and gives its `warp/t` column. It doesn't change the limits, so supply those for the glass that you're using.

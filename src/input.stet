@@ -1,8 +1,9 @@
 // Reads the engineer's CSV files.
 import csv
-import ./classes { Classes, SizeClass }
+import scalars
+import ./classes { Classes, Name, SizeClass }
 import ./coordinates
-import ./geometry { Coordinate, Point }
+import ./geometry { Coordinate, Point, Warp }
 import ./labels { Label }
 import ./layouts { Layout, Rectangle, Shape }
 import ./sheets { Sheet }
@@ -10,8 +11,31 @@ import ./sheets { Sheet }
 data CornerRow { corner: Text, x: Text, y: Text, z: Text }
 CornerRow is csv.Csv
 
+data ClassRow { class: Name, max_edge: MaxEdge?, max_warp: Warp }
+ClassRow is csv.Csv
+
 data LayoutRow { panel: Text, shape: Text, without: Text }
 LayoutRow is csv.Csv
+
+type MaxEdge = WholeCell where it.number >= 0, "must be at least 0"
+
+// An Int field would refuse every number with exactly three decimals, in case its point marks
+// thousands. This refuses only those under 100, such as 2.000, and reads 1500.000.
+data WholeCell { number: Int }
+
+WholeCell is Shown {
+  fn text(self) -> Text { "{@number}" }
+}
+
+WholeCell is FromText {
+  misfit = "must be a whole number"
+
+  fn read(text: Str) -> WholeCell? {
+    digits = text.strip_suffix(".000") else return WholeCell { number: try scalars.int(text) }
+    number = try digits.to_int()
+    if number < 100 { none } else { WholeCell { number } }
+  }
+}
 
 pub data BadRow { line: Int, mistake: Mistake }
 
@@ -104,8 +128,12 @@ pub fn read_classes(text: Str) -> Classes {
     Sheet.next never failed and csv.LineReader.decode never failed
   }
 
-  var sheet = Sheet(text, csv.column_names<SizeClass>()), all = List<SizeClass>()
-  while sheet.next() { all.push(sheet.decode<SizeClass>()) }
+  var sheet = Sheet(text, csv.column_names<ClassRow>()), all = List<SizeClass>()
+  while sheet.next() {
+    row = sheet.decode<ClassRow>()
+    all.push(SizeClass { name: row.class, max_edge: row.max_edge?.number, max_warp: row.max_warp })
+  }
+
   Classes(all)
 }
 
