@@ -318,6 +318,45 @@ test "a max_edge of 2.000 may mean 2000, so it's refused" with scenarios {
   })
 }
 
+test "a row of quoted spaces is blank, in every file" with scenarios {
+  with_example(() => {
+    blank = `" "," "," "," "`
+    grid = [
+      "corner,x,y,z",
+      "A1,0,0,0",
+      "B1,1000,0,0",
+      "C1,2000,0,0",
+      blank,
+      "A2,0,1000,0",
+      "B2,1000,1000,14",
+      "C2,2000,1000,0",
+    ]
+    classes = [
+      "class,max_edge,max_warp,note",
+      `small,1500,12,"Acme, Unit 4, Mill Lane, Leeds"`,
+      `" ","",," "`,
+      `medium,2500,20,""""`,
+      `large,,30,""""`,
+    ]
+    layout = ["panel,shape,without,note", blank, `B1,open,,"vent, 24"""`]
+    write_file("roof.csv", grid.join("\r\n") + "\r\n")
+    write_file("classes.csv", classes.join("\r\n") + "\r\n")
+    write_file("layout.csv", layout.join("\r\n") + "\r\n")
+    expect run_command("{usual_arguments} --layout layout.csv") == report_of(
+      1,
+      "1 panel of 8 mm glass: 1 flagged, 0 accepted; 1 left open",
+      """
+        Flagged
+        panel  class  shape  edge    warp   limit   over  warp/t    yaw  pitch   roll     jig_w     jig_x     jig_y     jig_z
+        A1     small  quad   1000  14.000  12.000  2.000    1.75  0.000  0.000  0.000  1.000000  0.000000  0.000000  0.000000
+
+        Accepted
+        none
+        """,
+    )
+  })
+}
+
 const strip = [
   "A1,0,0,0", "B1,1200,0,100", "C1,2400,0,150", "D1,3600,0,100",
   "A2,0,1200,50", "B2,1200,1200,158", "C2,2400,1200,248", "D2,3600,1200,188",
