@@ -169,6 +169,8 @@ table BlankRow | typed: Str {
   three_commas | ",,,"
   padded       | " , , , , "
   quoted       | `"","","",""`
+  quoted_space | `" "," "," "," "`
+  mixed        | " \"\t \" ,,\"\", \"  \""
 }
 
 type LineNumber = Int where 0 <= it <= 8
@@ -185,6 +187,8 @@ test "blank rows change nothing, wherever they are" (blanks: List<(BlankRow, Lin
     == read_grid(square).points
   expect read_classes(mark + with_blank_rows(three_classes, blanks, ending)).all
     == read_classes(three_classes).all
+  expect read_layout(mark + with_blank_rows(three_places, blanks, ending), four_by_three)
+    == read_layout(three_places, four_by_three)
 }
 
 test "classes are read in order" {

@@ -62,7 +62,7 @@ fn reading(text: Str) -> Reading {
   Reading { rows }
 }
 
-const characters = ["x", ",", `"`, "\r", "\n"]
+const characters = ["x", " ", ",", `"`, "\r", "\n"]
 
 // Every text of up to `size` of those characters.
 fn every_text(size: Int) -> List<Text> {
