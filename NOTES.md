@@ -41,6 +41,6 @@
 - A layout needs its headings even if it lists no places, so an empty file is refused.
 - The layout needs its `without` column even if it has no triangles.
 - In every file, a heading's case and the spaces around a cell don't matter, and other columns are ignored. Only a heading that's read can't be given twice.
-- A row with nothing in any cell, such as `,,,`, is skipped.
+- A row is blank, and is skipped, if no cell has anything but spaces and tabs, in quotes or not. That covers `,,,` and `" "," "`, whatever the number of columns.
 - A message numbers a file's lines by their LFs. A lone CR outside quotes refuses the file too, unless its row is blank.
 - Each list in the report goes row by row, and a list with no panels says `none`.

@@ -4,6 +4,7 @@ import csv
 import system
 
 const byte_order_mark = "\u{feff}"
+const spaces = ascii_set(" \t")
 
 // `rest` is the text that the reader hasn't been given yet.
 pub type Sheet { reader: csv.LineReader, rest: Str }
@@ -79,7 +80,13 @@ fn next_line(edit text: Str) -> Str {
 }
 
 // A spreadsheet saves a blank row as `,,,`, or as `"","","",""` if it quotes every cell.
-fn is_blank_row(line: Str) -> Bool { line.split(',').all(cell => cell.trim() is "" | `""`) }
+fn is_blank_row(line: Str) -> Bool { line.split(',').all(cell => is_blank_cell(cell.trim())) }
+
+// A CR in quotes isn't a space, since it has to refuse the file.
+fn is_blank_cell(cell: Str) -> Bool {
+  inside = cell.strip_prefix(`"`) else return cell.is_empty()
+  inside.strip_suffix(`"`) is some(text) and text.trim_chars(spaces).is_empty()
+}
 
 // Returns whether the line completed a row.
 fn add_line(edit reader: csv.LineReader, line: Str) -> Bool {
