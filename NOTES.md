@@ -1,7 +1,7 @@
 # Notes
 
 ## Open questions about the spec
-- What should happen when `--flat MM` is above a class's limit, and a panel's warp is between the two? The ticket puts any panel with at most MM in the accepted list, but SPEC.md and rule 1 flag every panel that's over its limit. Rule 1 is kept: the panel stays flagged, and is counted as neither flat nor bent. To accept it, raise its class's `max_warp`.
+None.
 
 ## Rules that must always hold
 1. A panel is flagged if and only if its warp exceeds the limit of its size class. Once the coordinates have been read to six places, no rounding lets a panel through, or flags one that is exactly at its limit.
@@ -15,7 +15,7 @@
 9. A triangle's figures come from its own three corners alone. It has a warp of 0, and is accepted.
 10. With `--flat MM`, an accepted panel is flat if its warp is at most MM, on either side of its plane, and else bent. So every triangle is flat. Once the coordinates have been read to six places, no rounding calls a panel flat that's over MM.
 11. The flat and bent counts are those of the rows that say so, and add up to the accepted count.
-12. `--flat` changes no panel's class, edge, warp or rotation.
+12. `--flat` changes no panel's class, edge, warp or rotation. A panel that's over its class's limit stays flagged even if its warp is within `--flat`, and is neither flat nor bent.
 13. If there's a report, every line below the headings that isn't blank, in every file that was named, was read as a row of its own.
 14. Text in an ignored column may get a file refused, but never changes a report.
 

@@ -147,6 +147,11 @@ Exactly 10 mm passes both rules, which go by the coordinates as they were read. 
 - So can swapped labels among triangles, since any three corners with a plane make a valid one. Its size and rotation are then wrong, and it may face the other way.
 - So can a grid in centimetres or inches, which reads as smaller panels with less warp.
 - So can a file that's cut short. One that has lost its whole last row or column reads as a smaller roof, and one that's cut inside its last number reads as another point. A layout that has lost lines reads as four-sided panels in those places, if their corners are given.
+- A class file that has lost a line gives those panels the next class's limit.
+- A panel is reported face down if the grid's numbering says so. A level one has a roll of 180° if its rows run toward -y while its columns run toward +x.
+- A decimal comma can spill into an ignored column. Under `corner,x,y,z,note`, the line `B2,1000,1000,12,9` has a z of 12.
+- Warp lengthens an edge, which can move a panel into the next class. With the example's classes, a square of 1500.4 mm is flagged as `small` at a warp of 17 mm, but accepted as `medium` at 18 mm.
+- A `#` in an ignored column is only a note, even if that column comes first. Its line still counts.
 
 ## What's proved
 These hold for all input, in every run that doesn't crash. They share three gaps:
