@@ -156,11 +156,12 @@ Exactly 10 mm passes both rules, which go by the coordinates as they were read. 
 ## What's proved
 These hold for all input, in every run that doesn't crash. They share three gaps:
 
-- **Splitting the files into lines and cells is only tested,** as is passing every line on. So the proofs don't rule out a lost line, or a good file being refused. "The grid", "the classes" and "the layout" below mean those that were read.
+- **Splitting a line into cells is only tested,** as are telling which lines are blank and passing all the others on. So the proofs rule out a line that's swallowed by a quote, but not one that's lost another way, or a good file being refused. "The grid", "the classes" and "the layout" below mean those that were read.
 - **"Exact" goes by the coordinates as they were read,** to six decimal places. A warp of 2.0000004 mm can count as 2 mm.
 - **The report is proved as far as its tables' cells.** Lining those up as text, and the summary above them, are only tested.
 
 **Reading**
+- No row runs on into another line, and nor do the headings. A line that isn't blank refuses its file if it leaves a quote open or has a lone CR. That the message names that line is only tested.
 - A coordinate is what its digits say, to the nearest 0.000001 mm, and a number is refused only if it's out of range. Splitting it into a sign, digits and an exponent is only tested.
 - A line of the grid sets its own corner and no other, or else the file is refused.
 - With no layout, the corners are accepted exactly when they fill a rectangle with at least one panel. With a layout, they may lack just those that no panel uses, though working out which are unused is only tested. A refusal names the first missing corner, row by row.
@@ -192,7 +193,7 @@ These hold for all input, in every run that doesn't crash. They share three gaps
 
 ## What's only tested
 - The angles and the jig rotation, which use floating point. Tests check that they agree, and that they lay the panel on its three corners, and that all four triangles of a flat parallelogram have its rotation.
-- The parts of reading that are named above. Generated grids, and generated spellings of a number, have to read back as they were written. Generated notes, extra columns and blank rows are added to the grid and the classes, which have to read as before, or be refused for a stray quote or a repeated heading. Generated blocks have to read the same as a line for each of their places.
+- The parts of reading that are named above. Generated grids, and generated spellings of a number, have to read back as they were written. Generated notes, extra columns and blank rows are added to the grid and the classes, which have to read as before, or be refused for a stray quote, a note of several lines or a repeated heading. Each kind of file is tried with pairs of slips in its notes, and with a line commented out. Every mix of up to six letters, spaces, commas, quotes, CRs and LFs is compared with a model that reads each line alone. Generated blocks have to read the same as a line for each of their places.
 - The report as text, including its summary, which other columns it has, the `warp/t` column and the order of the rows and columns. On generated roofs and walls, with and without a layout or `--flat`, every cell is compared with a simple model's, and each printed rotation has to give its own panel's axes. The two lists are also compared with awk's on a roof of 150,000 panels, as are its flat and bent panels, and on a million places that each have a line in the layout.
 - The command line, and the wording of the messages. On generated roofs with squashed and crossed panels, a refusal's whole message is compared with the model's.
 - That swapped labels are caught. Generated rectangles, with some warp, have to be refused once two neighbouring labels are swapped.
