@@ -223,6 +223,12 @@ test "three decimals are read from 100 up" {
   check_max_edge(each(0, 2, 99, 100, 101, 999, 1000), places: each(0..=6), last_digit: each(0, 1))
 }
 
+test "a max_edge has several spellings, and may be in any column" {
+  edge = each("1500.000", `" 1500.000 "`, "1500.00", "1.5e+03")
+  expect read_classes(" Max_Edge ,max_warp,class\n{edge},12,S\n,30,L").all[0]
+    == SizeClass { name: "S", max_edge: 1500, max_warp: 12 }
+}
+
 test "spaces around a cell in quotes don't matter" {
   expect read_classes(`"class", "max_edge", "max_warp"` + "\n\t\"any, toughened\" , , \"12\" ").all
     == [SizeClass { name: "any, toughened", max_edge: none, max_warp: 12 }]
@@ -264,6 +270,8 @@ test "a mistake in the classes is explained" {
     ("S,.000,1", "max_edge: must be a whole number"),
     ("S,1.500.000,1", "max_edge: must be a whole number"),
     ("S,1500.0.000,1", "max_edge: must be a whole number"),
+    ("# S,1500.000,1", "class: can't begin with #"),
+    ("S,1500.000,-1", "max_warp: must be at least 0"),
     ("S,-1,1", "max_edge: must be at least 0"),
     (",,1", "class: can't be blank"),
   )
