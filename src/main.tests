@@ -2,19 +2,48 @@
 import vectors { vec3 }
 import server/scenarios { CommandResult, run_command, start_command, write_file }
 import ./rotations { Angles, JigRotation }
+import ./samples { class_file, grid_file, layout_file }
 import ./textbook { V3, jig_length, turn_by_angles, turn_by_jig }
 
-const example_roof: [u8] = embed "../example/roof.csv"
-const example_classes: [u8] = embed "../example/classes.csv"
-const example_report: [u8] = embed "../example/report.txt"
+const example_roof: Str = embed "../example/roof.csv"
+const example_classes: Str = embed "../example/classes.csv"
+const example_report: Str = embed "../example/report.txt"
+
+const example_files: List<(Text, Text)> = [
+  ("roof.csv", example_roof),
+  ("classes.csv", example_classes),
+]
+
 const usual_arguments = "roof.csv --classes classes.csv --thickness 8"
 
-fn with_example(scene: fn()) {
+// Runs a whole command line, on a machine that has just these files.
+fn run_line(arguments: Str, files: [(Text, Text)] = example_files) -> CommandResult {
+  var outcome = CommandResult {}
   scenarios.run(main, autostart: false, () => {
-    write_file("roof.csv", example_roof)
-    write_file("classes.csv", example_classes)
-    scene()
+    for (name, text) in files { write_file(name, text) }
+    outcome = run_command(arguments)
   })
+
+  outcome
+}
+
+// Runs the command on these texts, as roof.csv, classes.csv and layout.csv. What isn't given is the
+// example's.
+fn run(
+  grid: Str = example_roof,
+  classes: Str = example_classes,
+  layout: Str? = none,
+  thickness: Str = "8",
+  options: Str = "",
+) -> CommandResult {
+  var arguments = "roof.csv --classes classes.csv --thickness {thickness}"
+  var files: List<(Text, Text)> = [("roof.csv", grid), ("classes.csv", classes)]
+  if layout is some(text) {
+    arguments.add(" --layout layout.csv")
+    files.push(("layout.csv", text))
+  }
+
+  run_line("{arguments} {options}", files)
 }
 
 fn refusal(message: Str) -> CommandResult {
@@ -32,104 +61,78 @@ fn not_convex(panel: Str) -> CommandResult {
 }
 
 test "the example has flagged panels, and exits with 1" with scenarios {
-  with_example(() => {
-    expect run_command(usual_arguments)
-      == CommandResult { exit_code: 1, stdout: example_report.utf8_lossy() }
-  })
+  expect run() == CommandResult { exit_code: 1, stdout: example_report }
 }
 
 test "a roof with no flagged panel exits with 0" with scenarios {
-  with_example(() => {
-    write_file("classes.csv", "class,max_edge,max_warp\nany,,35.053\n")
-    run = run_command(usual_arguments)
-    expect run.exit_code == 0
-    expect run.stdout.starts_with("6 panels of 8 mm glass: 0 flagged, 6 accepted\n")
-  })
+  outcome = run(classes: class_file(["any,,35.053"]))
+  expect outcome.exit_code == 0
+  expect outcome.stdout.starts_with("6 panels of 8 mm glass: 0 flagged, 6 accepted\n")
 }
 
 test "a panel far from the origin is flagged for a warp in its last digits" with scenarios {
-  with_example(() => {
-    level = "999999999900"
-    write_file(
-      "roof.csv",
-      "corner,x,y,z\nA1,0,0,{level}\nB1,1000,0,{level}\nA2,0,1000,{level}\nB2,1000,1000,999999999912.5000401",
-    )
-    write_file("classes.csv", "class,max_edge,max_warp\nany,,12.5\n")
-    run = run_command(usual_arguments)
-    expect run.exit_code == 1
-    expect run.stdout.contains("A1     any    1000  12.501  12.500  0.001")
-  })
+  level = "999999999900"
+  grid = "corner,x,y,z\nA1,0,0,{level}\nB1,1000,0,{level}\nA2,0,1000,{level}\nB2,1000,1000,999999999912.5000401"
+  outcome = run(grid, class_file(["any,,12.5"]))
+  expect outcome.exit_code == 1
+  expect outcome.stdout.contains("A1     any    1000  12.501  12.500  0.001")
 }
 
 test "a bad command line is refused" with scenarios {
-  with_example(() => {
-    expect run_command("roof.csv --classes classes.csv")
-      == refusal("--thickness is needed (see --help)")
-    expect run_command("roof.csv --classes classes.csv --thickness 0")
-      == refusal("--thickness must be more than 0 (see --help)")
-    expect run_command("wall.csv --classes classes.csv --thickness 8")
-      == refusal("wall.csv: no such file or folder")
-  })
+  expect run_line("roof.csv --classes classes.csv") == refusal("--thickness is needed (see --help)")
+  expect run_line("roof.csv --classes classes.csv --thickness 0")
+    == refusal("--thickness must be more than 0 (see --help)")
+  expect run_line("wall.csv --classes classes.csv --thickness 8")
+    == refusal("wall.csv: no such file or folder")
 }
 
 test "a second layout can't drop the first" with scenarios {
-  with_example(() => {
-    write_file("roof.csv", four_squares)
-    write_file("openings.csv", "panel,shape,without\nA1,open,\n")
-    write_file("triangles.csv", "panel,shape,without\nB2,triangle,C3\n")
-    expect run_command("{usual_arguments} --layout openings.csv --layout triangles.csv")
-      == refusal("--layout was given twice (see --help)")
-  })
+  files: List<(Text, Text)> = [
+    ("roof.csv", four_squares),
+    ("classes.csv", example_classes),
+    ("openings.csv", layout_file(["A1,open,"])),
+    ("triangles.csv", layout_file(["B2,triangle,C3"])),
+  ]
+  expect run_line("{usual_arguments} --layout openings.csv --layout triangles.csv", files)
+    == refusal("--layout was given twice (see --help)")
 }
 
 test "no option can be given twice, even with the same value" with scenarios {
-  with_example(() => {
-    write_file("layout.csv", "panel,shape,without\n")
-    arguments = "{usual_arguments} --layout layout.csv --flat 2"
-    (option, value) = each(
-      ("--classes", "classes.csv"),
-      ("--thickness", "8"),
-      ("--layout", "layout.csv"),
-      ("--flat", "2"),
-      ("--flat", "3"),
-    )
-    expect run_command(each("{arguments} {option} {value}", "{option}={value} {arguments}"))
-      == refusal("{option} was given twice (see --help)")
-  })
+  files = example_files + [("layout.csv", layout_file([]))]
+  arguments = "{usual_arguments} --layout layout.csv --flat 2"
+  (option, value) = each(
+    ("--classes", "classes.csv"),
+    ("--thickness", "8"),
+    ("--layout", "layout.csv"),
+    ("--flat", "2"),
+    ("--flat", "3"),
+  )
+  expect run_line(each("{arguments} {option} {value}", "{option}={value} {arguments}"), files)
+    == refusal("{option} was given twice (see --help)")
 }
 
 test "a mistake names its file, and gives no report" with scenarios {
-  with_example(() => {
-    // Only the last panel is at fault.
-    write_file("roof.csv", example_roof.replace("C3,2400,2400,6734.8", "C3,2400,1200,6567.7"))
-    expect run_command(usual_arguments) == no_plane("C2")
+  // Only the last panel is at fault.
+  expect run(example_roof.replace("C3,2400,2400,6734.8", "C3,2400,1200,6567.7")) == no_plane("C2")
 
-    write_file("roof.csv", example_roof.replace("D3", "E3"))
-    expect run_command(usual_arguments) == refusal("roof.csv: corner E1 is missing")
-
-    write_file("classes.csv", "class,max_edge,max_warp\nsmall,1500,12\n")
-    expect run_command(usual_arguments) == refusal(
-      "classes.csv: class small is the last, so leave its max_edge blank: every length needs a class"
-    )
-  })
+  mistyped = example_roof.replace("D3", "E3")
+  expect run(mistyped) == refusal("roof.csv: corner E1 is missing")
+  expect run(mistyped, class_file(["small,1500,12"])) == refusal(
+    "classes.csv: class small is the last, so leave its max_edge blank: every length needs a class"
+  )
 }
 
 test "ditto marks in a note can't hide a size class" with scenarios {
-  with_example(() => {
-    // The panel is medium and 5 mm over its limit, but it would pass as large.
-    write_file("roof.csv", "corner,x,y,z\nA1,0,0,0\nB1,2000,0,0\nA2,0,2000,0\nB2,2000,2000,25\n")
-    write_file(
-      "classes.csv",
-      """
-        class,max_edge,max_warp,glass
-        tiny,500,4,toughened
-        small,1500,12,"
-        medium,2500,20,"
-        large,,30,laminated
-        """,
-    )
-    expect run_command(usual_arguments) == unclosed_quote("classes.csv", 3)
-  })
+  // The panel is medium and 5 mm over its limit, but it would pass as large.
+  grid = grid_file(["A1,0,0,0", "B1,2000,0,0", "A2,0,2000,0", "B2,2000,2000,25"])
+  classes = """
+    class,max_edge,max_warp,glass
+    tiny,500,4,toughened
+    small,1500,12,"
+    medium,2500,20,"
+    large,,30,laminated
+    """
+  expect run(grid, classes) == unclosed_quote("classes.csv", 3)
 }
 
 // One level square of 1000 mm, with a warp of 15 mm.
@@ -148,12 +151,6 @@ const four_squares = """
   C3,2000,2000,0
   """
 
-fn run_classes(text: Str) -> CommandResult {
-  write_file("roof.csv", warped_square)
-  write_file("classes.csv", text)
-  run_command(usual_arguments)
-}
-
 fn unclosed_quote(file: Str, line: Int) -> CommandResult {
   refusal(
     "{file}: a quote isn't closed, on line {line} (a cell can't have a line break, so look for a ditto mark or a note of several lines)"
@@ -161,200 +158,155 @@ fn unclosed_quote(file: Str, line: Int) -> CommandResult {
 }
 
 test "ditto marks can't hide a size class after a short line" with scenarios {
-  with_example(() => {
-    expect run_classes("""
-      class,max_edge,max_warp,source,note
-      small,500,5,Acme,
-      medium,800,8,"
-      large,1500,12,",checked
-      huge,,30,Acme,
-      """)
-      == unclosed_quote("classes.csv", 3)
-  })
+  classes = """
+    class,max_edge,max_warp,source,note
+    small,500,5,Acme,
+    medium,800,8,"
+    large,1500,12,",checked
+    huge,,30,Acme,
+    """
+  expect run(warped_square, classes) == unclosed_quote("classes.csv", 3)
 }
 
 test "ditto marks can't hide a size class after a lone CR" with scenarios {
-  with_example(() => {
-    expect run_classes(
-      "class,max_edge,max_warp,source\nsmall,500,5,Acme\nmedium,800,8,\"\rlarge,1500,12,\"\nhuge,,30,Acme\n"
-    ) == unclosed_quote("classes.csv", 3)
-  })
+  classes = "class,max_edge,max_warp,source\nsmall,500,5,Acme\nmedium,800,8,\"\rlarge,1500,12,\"\nhuge,,30,Acme\n"
+  expect run(warped_square, classes) == unclosed_quote("classes.csv", 3)
 }
 
 test "a stray quote in a heading can't hide a layout's openings" with scenarios {
-  with_example(() => {
-    write_file("roof.csv", four_squares)
-    write_file(
-      "layout.csv",
-      """
-        panel,shape,without,why,"note
-        B2,open,,hatch,checked
-        A1,open,,vent 24",checked
-        """,
-    )
-    expect run_command("{usual_arguments} --layout layout.csv") == unclosed_quote("layout.csv", 1)
-  })
+  layout = """
+    panel,shape,without,why,"note
+    B2,open,,hatch,checked
+    A1,open,,vent 24",checked
+    """
+  expect run(four_squares, layout: layout) == unclosed_quote("layout.csv", 1)
 }
 
 test "a class that's commented out can't accept a panel" with scenarios {
-  with_example(() => {
-    expect run_classes(
-      "class,max_edge,max_warp\n# small,1200,20\nsmall,1500,12\nmedium,2500,20\nlarge,,30\n"
-    ) == refusal("classes.csv: class: can't begin with #, on line 2")
-  })
-}
-
-// Runs the command on these lines of a grid, with the example's classes.
-fn run_grid(lines: [Str], options: Str = "") -> CommandResult {
-  write_file("roof.csv", "corner,x,y,z\n{lines.join("\n")}\n")
-  run_command("{usual_arguments} {options}")
+  classes = class_file(["# small,1200,20", "small,1500,12", "medium,2500,20", "large,,30"])
+  expect run(warped_square, classes) == refusal("classes.csv: class: can't begin with #, on line 2")
 }
 
 test "a grid in metres is refused" with scenarios {
-  with_example(() => {
-    expect run_grid(["A1,0,0,0", "B1,1.2,0,0", "A2,0,1.2,0", "B2,1.2,1.2,0.015"]) == no_plane("A1")
-  })
+  expect run(grid_file(["A1,0,0,0", "B1,1.2,0,0", "A2,0,1.2,0", "B2,1.2,1.2,0.015"]))
+    == no_plane("A1")
 }
 
 test "three corners that miss a line only by rounding are refused" with scenarios {
-  with_example(() => {
-    expect run_grid(["A1,0,0,0", "B1,1000,0,333.333333", "A2,-500,0,-166.666667", "B2,0,1000,0"])
-      == no_plane("A1")
-  })
+  expect run(grid_file([
+    "A1,0,0,0", "B1,1000,0,333.333333", "A2,-500,0,-166.666667", "B2,0,1000,0",
+  ])) == no_plane("A1")
 }
 
 test "a corner may be exactly 10 mm from the line through two others, and no less" with scenarios {
-  with_example(() => {
-    run = run_grid(["A1,600,-10,0", "B1,1200,0,0", "A2,0,0,0", "B2,600,1000,5"])
-    expect run.exit_code == 0
-    expect run.stdout.ends_with(
-      "A1     small  1166  5.000  12.000    0.63  0.955  0.000  0.000  0.999965  0.000000  0.000000  0.008332\n"
-    )
+  outcome = run(grid_file(["A1,600,-10,0", "B1,1200,0,0", "A2,0,0,0", "B2,600,1000,5"]))
+  expect outcome.exit_code == 0
+  expect outcome.stdout.ends_with(
+    "A1     small  1166  5.000  12.000    0.63  0.955  0.000  0.000  0.999965  0.000000  0.000000  0.008332\n"
+  )
 
-    expect run_grid(["A1,0,0,0", "B1,1200,0,0", "A2,600,9.999999,0", "B2,1800,9.999999,0"])
-      == no_plane("A1")
-  })
+  expect run(grid_file(["A1,0,0,0", "B1,1200,0,0", "A2,600,9.999999,0", "B2,1800,9.999999,0"]))
+    == no_plane("A1")
 }
 
 test "swapped labels can't move a flagged panel into a looser class" with scenarios {
-  with_example(() => {
-    expect run_grid(["A1,0,0,0", "B1,1200,0,0", "A2,0,1200,0", "B2,1200,1200,15"]).exit_code == 1
-    expect run_grid(["A1,0,0,0", "B1,1200,0,0", "B2,0,1200,0", "A2,1200,1200,15"])
-      == not_convex("A1")
-  })
+  expect run(grid_file(["A1,0,0,0", "B1,1200,0,0", "A2,0,1200,0", "B2,1200,1200,15"])).exit_code
+    == 1
+  expect run(grid_file(["A1,0,0,0", "B1,1200,0,0", "B2,0,1200,0", "A2,1200,1200,15"]))
+    == not_convex("A1")
 }
 
 test "a fourth corner may be exactly 10 mm past a line, and no more" with scenarios {
-  with_example(() => {
-    run = run_grid(["A1,0,0,0", "B1,1200,0,0", "A2,0,900,0", "B2,594,442,15"])
-    expect run.exit_code == 1
-    expect run.stdout.contains(
-      "A1     small  1200  15.000  12.000  3.000    1.88  0.000  0.000  0.000  1.000000  0.000000  0.000000  0.000000\n"
-    )
+  outcome = run(grid_file(["A1,0,0,0", "B1,1200,0,0", "A2,0,900,0", "B2,594,442,15"]))
+  expect outcome.exit_code == 1
+  expect outcome.stdout.contains(
+    "A1     small  1200  15.000  12.000  3.000    1.88  0.000  0.000  0.000  1.000000  0.000000  0.000000  0.000000\n"
+  )
 
-    first_row = "A1,0,0,0\nB1,1200,0,0\nC1,2400,0,0"
-    expect run_grid([first_row, "A2,0,1200,0", "B2,1200,1200,0", "C2,1189.999999,2400,0"])
-      == not_convex("B1")
-  })
+  first_row = "A1,0,0,0\nB1,1200,0,0\nC1,2400,0,0"
+  expect run(grid_file([first_row, "A2,0,1200,0", "B2,1200,1200,0", "C2,1189.999999,2400,0"]))
+    == not_convex("B1")
 }
 
 test "a dome's crown may be its last row, but not its first" with scenarios {
-  with_example(() => {
-    run = run_grid(["A1,0,0,0", "B1,1400,0,0", "A2,700,1000,300", "B2,699.999,1000,300"])
-    expect run.exit_code == 0
-    expect run.stdout.ends_with(
-      "A1     small  1400  0.000  12.000    0.00  0.000  0.000  16.699  0.989400  0.145213  0.000000  0.000000\n"
-    )
+  outcome = run(grid_file(["A1,0,0,0", "B1,1400,0,0", "A2,700,1000,300", "B2,699.999,1000,300"]))
+  expect outcome.exit_code == 0
+  expect outcome.stdout.ends_with(
+    "A1     small  1400  0.000  12.000    0.00  0.000  0.000  16.699  0.989400  0.145213  0.000000  0.000000\n"
+  )
 
-    expect run_grid(["A2,0,0,0", "B2,1400,0,0", "A1,700,1000,300", "B1,699.999,1000,300"])
-      == no_plane("A1")
-  })
-}
-
-// Runs the command on these lines of a grid and of a layout, with the example's classes.
-fn run_layout(corners: [Str], layout: [Str], options: Str = "") -> CommandResult {
-  write_file("roof.csv", "corner,x,y,z\n{corners.join("\n")}\n")
-  write_file("layout.csv", "panel,shape,without\n{layout.join("\n")}\n")
-  run_command("{usual_arguments} --layout layout.csv {options}")
+  expect run(grid_file(["A2,0,0,0", "B2,1400,0,0", "A1,700,1000,300", "B1,699.999,1000,300"]))
+    == no_plane("A1")
 }
 
 // A report is its summary, the example's legend, and then its lists.
 fn report_of(exit_code: u8, summary: Str, lists: Str) -> CommandResult {
-  legend = example_report.utf8_lossy().lines()[1..4].join("\n")
+  legend = example_report.lines()[1..4].join("\n")
   CommandResult { exit_code, stdout: "{summary}\n{legend}\n\n{lists}\n" }
 }
 
 test "a max_edge may show three places, to suit max_warp" with scenarios {
-  with_example(() => {
-    write_file(
-      "classes.csv",
-      "class,max_edge,max_warp\nsmall,800.000,8.000\nmedium#2,1500.000,12.000\nlarge,,30.000\n",
-    )
-    corners = [
-      "A1,0,0,0", "B1,800,0,0", "C1,2300,0,0", "D1,3801,0,0", "A2,0,800,0", "B2,800,800,10",
-      "C2,2300,800,0", "D2,3801,800,14",
-    ]
-    expect run_grid(corners) == report_of(
-      1,
-      "3 panels of 8 mm glass: 1 flagged, 2 accepted",
-      """
-        Flagged
-        panel  class  edge    warp  limit   over  warp/t    yaw  pitch   roll     jig_w     jig_x     jig_y     jig_z
-        A1     small   800  10.000  8.000  2.000    1.25  0.000  0.000  0.000  1.000000  0.000000  0.000000  0.000000
+  classes = class_file(["small,800.000,8.000", "medium#2,1500.000,12.000", "large,,30.000"])
+  corners = [
+    "A1,0,0,0", "B1,800,0,0", "C1,2300,0,0", "D1,3801,0,0", "A2,0,800,0", "B2,800,800,10",
+    "C2,2300,800,0", "D2,3801,800,14",
+  ]
+  expect run(grid_file(corners), classes) == report_of(
+    1,
+    "3 panels of 8 mm glass: 1 flagged, 2 accepted",
+    """
+      Flagged
+      panel  class  edge    warp  limit   over  warp/t    yaw  pitch   roll     jig_w     jig_x     jig_y     jig_z
+      A1     small   800  10.000  8.000  2.000    1.25  0.000  0.000  0.000  1.000000  0.000000  0.000000  0.000000
 
-        Accepted
-        panel  class     edge    warp   limit  warp/t    yaw  pitch   roll     jig_w     jig_x     jig_y     jig_z
-        B1     medium#2  1500  10.000  12.000    1.25  0.000  0.000  0.716  0.999980  0.006250  0.000000  0.000000
-        C1     large     1501  14.000  30.000    1.75  0.000  0.000  0.000  1.000000  0.000000  0.000000  0.000000
-        """,
-    )
-  })
+      Accepted
+      panel  class     edge    warp   limit  warp/t    yaw  pitch   roll     jig_w     jig_x     jig_y     jig_z
+      B1     medium#2  1500  10.000  12.000    1.25  0.000  0.000  0.716  0.999980  0.006250  0.000000  0.000000
+      C1     large     1501  14.000  30.000    1.75  0.000  0.000  0.000  1.000000  0.000000  0.000000  0.000000
+      """,
+  )
 }
 
 test "a max_edge of 2.000 may mean 2000, so it's refused" with scenarios {
-  with_example(() => {
-    expect run_classes("class,max_edge,max_warp\nsmall,1.000,12\nmedium,2.000,20\nlarge,,30\n")
-      == refusal("classes.csv: max_edge: must be a whole number, on line 2")
-  })
+  expect run(warped_square, class_file(["small,1.000,12", "medium,2.000,20", "large,,30"]))
+    == refusal("classes.csv: max_edge: must be a whole number, on line 2")
 }
 
 test "a row of quoted spaces is blank, in every file" with scenarios {
-  with_example(() => {
-    blank = `" "," "," "," "`
-    grid = [
-      "corner,x,y,z",
-      "A1,0,0,0",
-      "B1,1000,0,0",
-      "C1,2000,0,0",
-      blank,
-      "A2,0,1000,0",
-      "B2,1000,1000,14",
-      "C2,2000,1000,0",
-    ]
-    classes = [
-      "class,max_edge,max_warp,note",
-      `small,1500,12,"Acme, Unit 4, Mill Lane, Leeds"`,
-      `" ","",," "`,
-      `medium,2500,20,""""`,
-      `large,,30,""""`,
-    ]
-    layout = ["panel,shape,without,note", blank, `B1,open,,"vent, 24"""`]
-    write_file("roof.csv", grid.join("\r\n") + "\r\n")
-    write_file("classes.csv", classes.join("\r\n") + "\r\n")
-    write_file("layout.csv", layout.join("\r\n") + "\r\n")
-    expect run_command("{usual_arguments} --layout layout.csv") == report_of(
-      1,
-      "1 panel of 8 mm glass: 1 flagged, 0 accepted; 1 left open",
-      """
-        Flagged
-        panel  class  shape  edge    warp   limit   over  warp/t    yaw  pitch   roll     jig_w     jig_x     jig_y     jig_z
-        A1     small  quad   1000  14.000  12.000  2.000    1.75  0.000  0.000  0.000  1.000000  0.000000  0.000000  0.000000
+  blank = `" "," "," "," "`
+  grid = [
+    "corner,x,y,z",
+    "A1,0,0,0",
+    "B1,1000,0,0",
+    "C1,2000,0,0",
+    blank,
+    "A2,0,1000,0",
+    "B2,1000,1000,14",
+    "C2,2000,1000,0",
+  ]
+  classes = [
+    "class,max_edge,max_warp,note",
+    `small,1500,12,"Acme, Unit 4, Mill Lane, Leeds"`,
+    `" ","",," "`,
+    `medium,2500,20,""""`,
+    `large,,30,""""`,
+  ]
+  layout = ["panel,shape,without,note", blank, `B1,open,,"vent, 24"""`]
+  ending = "\r\n"
+  outcome =
+    run(grid.join(ending) + ending, classes.join(ending) + ending, layout.join(ending) + ending)
+  expect outcome == report_of(
+    1,
+    "1 panel of 8 mm glass: 1 flagged, 0 accepted; 1 left open",
+    """
+      Flagged
+      panel  class  shape  edge    warp   limit   over  warp/t    yaw  pitch   roll     jig_w     jig_x     jig_y     jig_z
+      A1     small  quad   1000  14.000  12.000  2.000    1.75  0.000  0.000  0.000  1.000000  0.000000  0.000000  0.000000
 
-        Accepted
-        none
-        """,
-    )
-  })
+      Accepted
+      none
+      """,
+  )
 }
 
 const strip = [
@@ -363,21 +315,19 @@ const strip = [
 ]
 
 test "an opening has no row, and is counted in the summary" with scenarios {
-  with_example(() => {
-    expect run_layout(strip, ["B1,open,"]) == report_of(
-      0,
-      "2 panels of 8 mm glass: 0 flagged, 2 accepted; 1 left open",
-      """
-        Flagged
-        none
+  expect run(grid_file(strip), layout: layout_file(["B1,open,"])) == report_of(
+    0,
+    "2 panels of 8 mm glass: 0 flagged, 2 accepted; 1 left open",
+    """
+      Flagged
+      none
 
-        Accepted
-        panel  class  shape  edge   warp   limit  warp/t    yaw   pitch   roll     jig_w     jig_x      jig_y      jig_z
-        A1     small  quad   1205  7.966  12.000    1.00  0.000  -4.764  2.378  0.998921  0.020730  -0.041550   0.000862
-        C1     small  quad   1204  9.959  12.000    1.24  0.000   2.386  4.665  0.998955  0.040688   0.020803  -0.000847
-        """,
-    )
-  })
+      Accepted
+      panel  class  shape  edge   warp   limit  warp/t    yaw   pitch   roll     jig_w     jig_x      jig_y      jig_z
+      A1     small  quad   1205  7.966  12.000    1.00  0.000  -4.764  2.378  0.998921  0.020730  -0.041550   0.000862
+      C1     small  quad   1204  9.959  12.000    1.24  0.000   2.386  4.665  0.998955  0.040688   0.020803  -0.000847
+      """,
+  )
 }
 
 const ragged = [
@@ -387,8 +337,8 @@ const ragged = [
 ]
 
 test "a ragged roof needs no corners where it has no glass" with scenarios {
-  with_example(() => {
-    expect run_layout(ragged, ["A1:A3,open,", "B1,triangle,B1"]) == report_of(
+  expect run(grid_file(ragged), layout: layout_file(["A1:A3,open,", "B1,triangle,B1"]))
+    == report_of(
       1,
       "6 panels of 8 mm glass: 2 flagged, 4 accepted; 3 left open",
       """
@@ -405,152 +355,137 @@ test "a ragged roof needs no corners where it has no glass" with scenarios {
         B3     small   quad      1213  4.947  12.000    0.62  0.000  -8.297  1.417  0.997304  0.012334  -0.072337  0.000895
         """,
     )
-  })
 }
 
 test "a triangle may be without any of its place's corners" with scenarios {
-  with_example(() => {
-    corners = ["B1,1200,0,0", "A2,0,1200,0", "B2,1200,1200,400", "C2,3600,1200,0", "B3,1200,2100,0"]
-    layout = ["A1,triangle,A1", "B1,triangle,C1", "A2,triangle,A3", "B2,triangle,C3"]
-    expect run_layout(corners, layout) == report_of(
-      0,
-      "4 panels of 8 mm glass: 0 flagged, 4 accepted; 0 left open",
-      """
-        Flagged
-        none
+  corners = ["B1,1200,0,0", "A2,0,1200,0", "B2,1200,1200,400", "C2,3600,1200,0", "B3,1200,2100,0"]
+  layout = ["A1,triangle,A1", "B1,triangle,C1", "A2,triangle,A3", "B2,triangle,C3"]
+  expect run(grid_file(corners), layout: layout_file(layout)) == report_of(
+    0,
+    "4 panels of 8 mm glass: 0 flagged, 4 accepted; 0 left open",
+    """
+      Flagged
+      none
 
-        Accepted
-        panel  class   shape     edge   warp   limit  warp/t    yaw    pitch     roll     jig_w      jig_x      jig_y      jig_z
-        A1     medium  triangle  1697  0.000  20.000    0.00  0.000  -18.435   17.548  0.975536   0.150571  -0.158308   0.024434
-        B1     large   triangle  2683  0.000  30.000    0.00  0.000    9.462   18.201  0.984048   0.157626   0.081442  -0.013046
-        A2     small   triangle  1500  0.000  12.000    0.00  0.000  -18.435  -22.862  0.967508  -0.195629  -0.157005  -0.031746
-        B2     large   triangle  2563  0.000  30.000    0.00  0.000    9.462  -23.673  0.975403  -0.204417   0.080727   0.016918
-        """,
-    )
-  })
+      Accepted
+      panel  class   shape     edge   warp   limit  warp/t    yaw    pitch     roll     jig_w      jig_x      jig_y      jig_z
+      A1     medium  triangle  1697  0.000  20.000    0.00  0.000  -18.435   17.548  0.975536   0.150571  -0.158308   0.024434
+      B1     large   triangle  2683  0.000  30.000    0.00  0.000    9.462   18.201  0.984048   0.157626   0.081442  -0.013046
+      A2     small   triangle  1500  0.000  12.000    0.00  0.000  -18.435  -22.862  0.967508  -0.195629  -0.157005  -0.031746
+      B2     large   triangle  2563  0.000  30.000    0.00  0.000    9.462  -23.673  0.975403  -0.204417   0.080727   0.016918
+      """,
+  )
 }
 
 test "a dome's crown may be its first row, as a block of triangles" with scenarios {
-  with_example(() => {
-    corners = [
-      "A1,0,0,900", "B1,0,0,900", "C1,0,0,900", "A2,0,1400,700", "B2,700,1212,700",
-      "C2,1212,700,700", "A3,0,2600,200", "B3,1300,2252,200", "C3,2252,1300,225",
-    ]
-    expect run_layout(corners, ["A1:B1,triangle,B1"]) == report_of(
-      1,
-      "4 panels of 8 mm glass: 1 flagged, 3 accepted; 0 left open",
-      """
-        Flagged
-        panel  class  shape  edge    warp   limit    over  warp/t      yaw  pitch     roll     jig_w      jig_x     jig_y      jig_z
-        B2     small  quad   1347  22.958  12.000  10.958    2.87  -45.000  0.000  -23.324  0.904808  -0.186750  0.077354  -0.374784
+  corners = [
+    "A1,0,0,900", "B1,0,0,900", "C1,0,0,900", "A2,0,1400,700", "B2,700,1212,700",
+    "C2,1212,700,700", "A3,0,2600,200", "B3,1300,2252,200", "C3,2252,1300,225",
+  ]
+  expect run(grid_file(corners), layout: layout_file(["A1:B1,triangle,B1"])) == report_of(
+    1,
+    "4 panels of 8 mm glass: 1 flagged, 3 accepted; 0 left open",
+    """
+      Flagged
+      panel  class  shape  edge    warp   limit    over  warp/t      yaw  pitch     roll     jig_w      jig_x     jig_y      jig_z
+      B2     small  quad   1347  22.958  12.000  10.958    2.87  -45.000  0.000  -23.324  0.904808  -0.186750  0.077354  -0.374784
 
-        Accepted
-        panel  class  shape     edge   warp   limit  warp/t      yaw  pitch     roll     jig_w      jig_x     jig_y      jig_z
-        A1     small  triangle  1414  0.000  12.000    0.00  -15.033  0.000   -8.414  0.988736  -0.072731  0.009597  -0.130461
-        B1     small  triangle  1414  0.000  12.000    0.00  -45.000  0.000   -8.415  0.921390  -0.067782  0.028076  -0.381652
-        A2     small  quad      1346  0.438  12.000    0.05  -15.033  0.000  -23.337  0.970919  -0.200510  0.026457  -0.128111
-        """,
-    )
-  })
+      Accepted
+      panel  class  shape     edge   warp   limit  warp/t      yaw  pitch     roll     jig_w      jig_x     jig_y      jig_z
+      A1     small  triangle  1414  0.000  12.000    0.00  -15.033  0.000   -8.414  0.988736  -0.072731  0.009597  -0.130461
+      B1     small  triangle  1414  0.000  12.000    0.00  -45.000  0.000   -8.415  0.921390  -0.067782  0.028076  -0.381652
+      A2     small  quad      1346  0.438  12.000    0.05  -15.033  0.000  -23.337  0.970919  -0.200510  0.026457  -0.128111
+      """,
+  )
 }
 
 test "a corner that a pane uses is never taken for an opening" with scenarios {
-  with_example(() => {
-    expect run_layout(ragged[..10], ["A1:A3,open,", "B1,triangle,B1"])
-      == refusal("roof.csv: corner D4 is missing")
-  })
+  expect run(grid_file(ragged[..10]), layout: layout_file(["A1:A3,open,", "B1,triangle,B1"]))
+    == refusal("roof.csv: corner D4 is missing")
 }
 
 test "a place can't be listed again, even with the same shape" with scenarios {
-  with_example(() => {
-    expect run_layout(ragged, ["A1:A3,open,", "B1,triangle,B1", "A2,open,"])
-      == refusal("layout.csv: place A2 is listed twice, on line 4")
-  })
+  expect run(grid_file(ragged), layout: layout_file(["A1:A3,open,", "B1,triangle,B1", "A2,open,"]))
+    == refusal("layout.csv: place A2 is listed twice, on line 4")
 }
 
 test "a triangle needs a plane of its own three corners" with scenarios {
-  with_example(() => {
-    corners = ["A1,0,0,0", "B1,1200,0,0", "A2,0,1200,0", "B2,1200,5,0"]
-    expect run_layout(corners, ["A1,triangle,A2"]) == no_plane("A1")
-  })
+  corners = ["A1,0,0,0", "B1,1200,0,0", "A2,0,1200,0", "B2,1200,5,0"]
+  expect run(grid_file(corners), layout: layout_file(["A1,triangle,A2"])) == no_plane("A1")
 }
 
 test "a mistake in the layout names its file" with scenarios {
-  with_example(() => {
-    expect run_layout(strip, ["C1:D1,open,"])
-      == refusal("layout.csv: place D1 is outside the grid, on line 2")
-    expect run_layout(strip, ["A1:C1,open,"])
-      == refusal("layout.csv: every place is open, which leaves no glass")
-    expect run_command("{usual_arguments} --layout plan.csv")
-      == refusal("plan.csv: no such file or folder")
-  })
+  expect run(grid_file(strip), layout: layout_file(["C1:D1,open,"]))
+    == refusal("layout.csv: place D1 is outside the grid, on line 2")
+  expect run(grid_file(strip), layout: layout_file(["A1:C1,open,"]))
+    == refusal("layout.csv: every place is open, which leaves no glass")
+  expect run(grid_file(strip), options: "--layout plan.csv")
+    == refusal("plan.csv: no such file or folder")
 }
 
 test "a mistake in the layout comes before a missing corner, and that before a shape"
     with scenarios {
-  with_example(() => {
-    // A1 has no plane, and C1 lacks a corner.
-    corners = ["A1,1200,0,100"] + strip[1..7]
-    expect run_layout(corners, ["B1,open,", "B1,open,"])
-      == refusal("layout.csv: place B1 is listed twice, on line 3")
-    expect run_layout(corners, ["B1,open,"]) == refusal("roof.csv: corner D2 is missing")
-    expect run_layout(corners, ["C1,open,"]) == no_plane("A1")
-  })
+  // A1 has no plane, and C1 lacks a corner.
+  corners = ["A1,1200,0,100"] + strip[1..7]
+  expect run(grid_file(corners), layout: layout_file(["B1,open,", "B1,open,"]))
+    == refusal("layout.csv: place B1 is listed twice, on line 3")
+  expect run(grid_file(corners), layout: layout_file(["B1,open,"]))
+    == refusal("roof.csv: corner D2 is missing")
+  expect run(grid_file(corners), layout: layout_file(["C1,open,"])) == no_plane("A1")
 }
 
 test "a corner that no pane uses still needs a valid line" with scenarios {
-  with_example(() => {
-    expect run_layout(["A1,0,0,?"] + strip[1..], ["A1,open,"])
-      == refusal(`roof.csv: "?" isn't a number of millimetres from -1e12 to 1e12, on line 2`)
-  })
+  expect run(grid_file(["A1,0,0,?"] + strip[1..]), layout: layout_file(["A1,open,"]))
+    == refusal(`roof.csv: "?" isn't a number of millimetres from -1e12 to 1e12, on line 2`)
 }
 
 test "with a layout, a mistyped label is refused before any place is opened" with scenarios {
-  with_example(() => {
-    corners = strip[..] + ["D3333335,0,0,0"]
-    expect run_layout(corners, ["A2:C3333334,open,", "A1,round,"]) == refusal(
+  corners = strip[..] + ["D3333335,0,0,0"]
+  expect run(grid_file(corners), layout: layout_file(["A2:C3333334,open,", "A1,round,"]))
+    == refusal(
       "roof.csv: the rectangle from A1 to D3333335 has over 10,000,000 places, so look for a mistyped label"
     )
-    expect run_grid(corners) == refusal("roof.csv: corner A3 is missing")
-  })
+  expect run(grid_file(corners)) == refusal("roof.csv: corner A3 is missing")
 }
 
 test "--flat marks and counts the accepted panels, and not the flagged" with scenarios {
-  with_example(() => {
-    corners = [
-      "A1,0,0,0", "B1,1200,0,0", "C1,2400,0,0", "D1,4200,0,0", "A2,0,1000,0", "B2,1200,1000,1.5",
-      "C2,2400,1000,8", "D2,4200,1000,8", "A3,0,2000,0", "B3,1200,2000,1.5", "C3,2400,2000,22",
-      "D3,4200,2000,37",
-    ]
-    expect run_grid(corners, "--flat 2") == report_of(
-      1,
-      "6 panels of 8 mm glass: 1 flagged, 5 accepted (3 flat, 2 bent)",
-      """
-        Flagged
-        panel  class  edge    warp   limit   over  warp/t    yaw   pitch   roll     jig_w     jig_x      jig_y     jig_z
-        B2     small  1200  14.000  12.000  2.000    1.75  0.000  -0.310  0.000  0.999996  0.000000  -0.002708  0.000000
+  corners = [
+    "A1,0,0,0", "B1,1200,0,0", "C1,2400,0,0", "D1,4200,0,0", "A2,0,1000,0", "B2,1200,1000,1.5",
+    "C2,2400,1000,8", "D2,4200,1000,8", "A3,0,2000,0", "B3,1200,2000,1.5", "C3,2400,2000,22",
+    "D3,4200,2000,37",
+  ]
+  expect run(grid_file(corners), options: "--flat 2") == report_of(
+    1,
+    "6 panels of 8 mm glass: 1 flagged, 5 accepted (3 flat, 2 bent)",
+    """
+      Flagged
+      panel  class  edge    warp   limit   over  warp/t    yaw   pitch   roll     jig_w     jig_x      jig_y     jig_z
+      B2     small  1200  14.000  12.000  2.000    1.75  0.000  -0.310  0.000  0.999996  0.000000  -0.002708  0.000000
 
-        Accepted
-        panel  class   fit   edge    warp   limit  warp/t    yaw   pitch   roll     jig_w     jig_x      jig_y     jig_z
-        A1     small   flat  1200   1.500  12.000    0.19  0.000   0.000  0.000  1.000000  0.000000   0.000000  0.000000
-        B1     small   bent  1200   6.500  12.000    0.81  0.000   0.000  0.086  1.000000  0.000750   0.000000  0.000000
-        C1     medium  flat  1800   0.000  20.000    0.00  0.000   0.000  0.458  0.999992  0.004000   0.000000  0.000000
-        A2     small   flat  1200   0.000  12.000    0.00  0.000  -0.072  0.000  1.000000  0.000000  -0.000625  0.000000
-        C2     medium  bent  1800  14.999  20.000    1.87  0.000   0.000  0.802  0.999976  0.006999   0.000000  0.000000
-        """,
-    )
-  })
+      Accepted
+      panel  class   fit   edge    warp   limit  warp/t    yaw   pitch   roll     jig_w     jig_x      jig_y     jig_z
+      A1     small   flat  1200   1.500  12.000    0.19  0.000   0.000  0.000  1.000000  0.000000   0.000000  0.000000
+      B1     small   bent  1200   6.500  12.000    0.81  0.000   0.000  0.086  1.000000  0.000750   0.000000  0.000000
+      C1     medium  flat  1800   0.000  20.000    0.00  0.000   0.000  0.458  0.999992  0.004000   0.000000  0.000000
+      A2     small   flat  1200   0.000  12.000    0.00  0.000  -0.072  0.000  1.000000  0.000000  -0.000625  0.000000
+      C2     medium  bent  1800  14.999  20.000    1.87  0.000   0.000  0.802  0.999976  0.006999   0.000000  0.000000
+      """,
+  )
 }
 
 test "exactly MM is flat on either side of the plane, and open places come last" with scenarios {
-  with_example(() => {
-    corners = [
-      "A1,0,0,0", "B1,1000,0,0", "C1,2000,0,0", "D1,3000,0,0", "E1,4000,0,0", "F1,5000,0,0",
-      "G1,6000,0,0", "H1,7000,0,0", "A2,0,1000,0", "B2,1000,1000,1.25", "C2,2000,1000,0",
-      "D2,3000,1000,1.250001", "E2,4000,1000,0", "F2,5000,1000,-1.25", "G2,6000,1000,0",
-      "H2,7000,1000,-1.250001",
-    ]
-    expect run_layout(corners, ["B1,open,", "D1,open,", "F1,open,"], "--flat 1.25") == report_of(
+  corners = [
+    "A1,0,0,0", "B1,1000,0,0", "C1,2000,0,0", "D1,3000,0,0", "E1,4000,0,0", "F1,5000,0,0",
+    "G1,6000,0,0", "H1,7000,0,0", "A2,0,1000,0", "B2,1000,1000,1.25", "C2,2000,1000,0",
+    "D2,3000,1000,1.250001", "E2,4000,1000,0", "F2,5000,1000,-1.25", "G2,6000,1000,0",
+    "H2,7000,1000,-1.250001",
+  ]
+  expect run(
+    grid_file(corners),
+    layout: layout_file(["B1,open,", "D1,open,", "F1,open,"]),
+    options: "--flat 1.25",
+  )
+    == report_of(
       0,
       "4 panels of 8 mm glass: 0 flagged, 4 accepted (2 flat, 2 bent); 3 left open",
       """
@@ -565,16 +500,15 @@ test "exactly MM is flat on either side of the plane, and open places come last"
         G1     small  quad   bent  1000  1.251  12.000    0.16  0.000  0.000  0.000  1.000000  0.000000  0.000000  0.000000
         """,
     )
-  })
 }
 
 test "with --flat 0, a triangle is flat and a nanometre of warp is bent" with scenarios {
-  with_example(() => {
-    corners = [
-      "A1,0,0,0", "B1,1000,0,0", "C1,2000,0,0", "D1,3000,0,0", "A2,0,1000,0", "B2,1000,1000,0",
-      "C2,2000,1000,0.000001", "D2,3000,1000,300",
-    ]
-    expect run_layout(corners, ["C1,triangle,D1"], "--flat 0") == report_of(
+  corners = [
+    "A1,0,0,0", "B1,1000,0,0", "C1,2000,0,0", "D1,3000,0,0", "A2,0,1000,0", "B2,1000,1000,0",
+    "C2,2000,1000,0.000001", "D2,3000,1000,300",
+  ]
+  expect run(grid_file(corners), layout: layout_file(["C1,triangle,D1"]), options: "--flat 0")
+    == report_of(
       0,
       "3 panels of 8 mm glass: 0 flagged, 3 accepted (2 flat, 1 bent); 0 left open",
       """
@@ -588,74 +522,69 @@ test "with --flat 0, a triangle is flat and a nanometre of warp is bent" with sc
         C1     small  triangle  flat  1446  0.000  12.000    0.00  0.000  -16.699  0.000  0.989400  0.000000  -0.145213  0.000000
         """,
     )
-  })
 }
 
 test "a sloping panel is flat by its distance from its plane, and not its height" with scenarios {
-  with_example(() => {
-    corners = ["A1,0,0,0", "B1,1000,0,0", "A2,0,800,600", "B2,1000,800,602.5"]
-    expect run_grid(corners, "--flat 2") == report_of(
-      0,
-      "1 panel of 8 mm glass: 0 flagged, 1 accepted (1 flat, 0 bent)",
-      """
-        Flagged
-        none
+  corners = ["A1,0,0,0", "B1,1000,0,0", "A2,0,800,600", "B2,1000,800,602.5"]
+  expect run(grid_file(corners), options: "--flat 2") == report_of(
+    0,
+    "1 panel of 8 mm glass: 0 flagged, 1 accepted (1 flat, 0 bent)",
+    """
+      Flagged
+      none
 
-        Accepted
-        panel  class  fit   edge   warp   limit  warp/t    yaw  pitch    roll     jig_w     jig_x     jig_y     jig_z
-        A1     small  flat  1002  2.000  12.000    0.25  0.000  0.000  36.870  0.948683  0.316228  0.000000  0.000000
-        """,
-    )
-  })
+      Accepted
+      panel  class  fit   edge   warp   limit  warp/t    yaw  pitch    roll     jig_w     jig_x     jig_y     jig_z
+      A1     small  flat  1002  2.000  12.000    0.25  0.000  0.000  36.870  0.948683  0.316228  0.000000  0.000000
+      """,
+  )
 }
 
 test "flat and bent are counted even if no panel is accepted" with scenarios {
-  with_example(() => {
-    corners = ["A1,0,0,0", "B1,1000,0,0", "A2,0,1000,0", "B2,1000,1000,16"]
-    expect run_grid(corners, "--flat 2") == report_of(
-      1,
-      "1 panel of 8 mm glass: 1 flagged, 0 accepted (0 flat, 0 bent)",
-      """
-        Flagged
-        panel  class  edge    warp   limit   over  warp/t    yaw  pitch   roll     jig_w     jig_x     jig_y     jig_z
-        A1     small  1000  16.000  12.000  4.000    2.00  0.000  0.000  0.000  1.000000  0.000000  0.000000  0.000000
+  corners = ["A1,0,0,0", "B1,1000,0,0", "A2,0,1000,0", "B2,1000,1000,16"]
+  expect run(grid_file(corners), options: "--flat 2") == report_of(
+    1,
+    "1 panel of 8 mm glass: 1 flagged, 0 accepted (0 flat, 0 bent)",
+    """
+      Flagged
+      panel  class  edge    warp   limit   over  warp/t    yaw  pitch   roll     jig_w     jig_x     jig_y     jig_z
+      A1     small  1000  16.000  12.000  4.000    2.00  0.000  0.000  0.000  1.000000  0.000000  0.000000  0.000000
 
-        Accepted
-        none
-        """,
-    )
-  })
+      Accepted
+      none
+      """,
+  )
 }
 
 test "--flat can't accept a panel that's over its class's limit" with scenarios {
-  with_example(() => {
-    // A1 has a warp of 12.002, and B1 has 12.
-    corners = [
-      "A1,0,0,0", "B1,1000,0,0", "C1,2000,0,0", "A2,0,1000,12.002", "B2,1000,1000,0",
-      "C2,2000,1000,12",
-    ]
-    run = run_grid(corners, "--flat {each("12.002", "15", "1000000")}")
-    expect run.exit_code == 1
-    expect run.stdout.starts_with(
-      "2 panels of 8 mm glass: 1 flagged, 1 accepted (1 flat, 0 bent)\n"
-    )
-    expect run.stdout.contains("\nA1     small  1000  12.002  12.000  0.002  ")
-  })
+  // A1 has a warp of 12.002, and B1 has 12.
+  corners = [
+    "A1,0,0,0", "B1,1000,0,0", "C1,2000,0,0", "A2,0,1000,12.002", "B2,1000,1000,0",
+    "C2,2000,1000,12",
+  ]
+  outcome = run(grid_file(corners), options: "--flat {each("12.002", "15", "1000000")}")
+  expect outcome.exit_code == 1
+  expect outcome.stdout.starts_with(
+    "2 panels of 8 mm glass: 1 flagged, 1 accepted (1 flat, 0 bent)\n"
+  )
+  expect outcome.stdout.contains("\nA1     small  1000  12.002  12.000  0.002  ")
 }
 
 test "--flat is 0 or more, with up to three decimal places" with scenarios {
-  with_example(() => {
-    corners = ["A1,0,0,0", "B1,1000,0,0", "A2,0,1000,0", "B2,1000,1000,0"]
-    expect run_grid(corners, "--flat {each("-1", "-0.001")}")
-      == refusal("--flat must be at least 0 (see --help)")
-    expect run_grid(corners, "--flat={each("1.0005", "-0.0001", "2mm", "1,5", "nan", "")}")
-      == refusal("--flat has to be a number with at most 3 decimal places (see --help)")
-    expect run_grid(corners, "--flat") == refusal("--flat needs a value after it: MM (see --help)")
-  })
+  corners = ["A1,0,0,0", "B1,1000,0,0", "A2,0,1000,0", "B2,1000,1000,0"]
+  expect run(grid_file(corners), options: "--flat {each("-1", "-0.001")}")
+    == refusal("--flat must be at least 0 (see --help)")
+  expect run(
+    grid_file(corners),
+    options: "--flat={each("1.0005", "-0.0001", "2mm", "1,5", "nan", "")}",
+  ) == refusal("--flat has to be a number with at most 3 decimal places (see --help)")
+  expect run(grid_file(corners), options: "--flat")
+    == refusal("--flat needs a value after it: MM (see --help)")
 }
 
 test "a reader that goes away is reported as lost output" with scenarios {
-  with_example(() => {
+  scenarios.run(main, autostart: false, () => {
+    for (name, text) in example_files { write_file(name, text) }
     process = start_command(usual_arguments)
     process.close_output()
     expect process.wait_for_exit(1m) == 3
@@ -927,11 +856,7 @@ fn check_against_model(
     refusals.push(refusal("layout.csv: every place is open, which leaves no glass"))
   }
 
-  (option, left_open) = if layout is none {
-    ("", "")
-  } else {
-    (" --layout layout.csv", "; {open} left open")
-  }
+  left_open = if layout is none { "" } else { "; {open} left open" }
 
   var flat_option = "", fits = ""
   if flat is some(tenths) {
@@ -941,27 +866,20 @@ fn check_against_model(
     fits = " ({counts.join(", ")})"
   }
 
-  with_example(() => {
-    write_file("roof.csv", grid)
-    write_file("layout.csv", plan)
-    write_file(
-      "classes.csv",
-      "class,max_edge,max_warp\nsmall,1020,{limits.small}\nlarge,,{limits.large}",
-    )
-    run = run_command("roof.csv --classes classes.csv --thickness {thickness}{option}{flat_option}")
-    if refusals.first() is some(first) {
-      expect run == first
-      return
-    }
+  classes = class_file(["small,1020,{limits.small}", "large,,{limits.large}"])
+  outcome = run(grid, classes, if layout is none { none } else { plan }, "{thickness}", flat_option)
+  if refusals.first() is some(first) {
+    expect outcome == first
+    return
+  }
 
-    sections = run.stdout.split_text("\n\n").list()
-    expect sections.size == 3
-    expect sections[0].lines()[0]
-      == "{panels.with_noun("panel")} of {thickness} mm glass: {flagged.size} flagged, {accepted.size} accepted{fits}{left_open}"
-    check_list(sections[1], "Flagged", flagged, thickness)
-    check_list(sections[2], "Accepted", accepted, thickness)
-    expect run.exit_code == if flagged.is_empty() { 0 } else { 1 }
-  })
+  sections = outcome.stdout.split_text("\n\n").list()
+  expect sections.size == 3
+  expect sections[0].lines()[0]
+    == "{panels.with_noun("panel")} of {thickness} mm glass: {flagged.size} flagged, {accepted.size} accepted{fits}{left_open}"
+  check_list(sections[1], "Flagged", flagged, thickness)
+  check_list(sections[2], "Accepted", accepted, thickness)
+  expect outcome.exit_code == if flagged.is_empty() { 0 } else { 1 }
 }
 
 test "the report or the refusal matches a simple model" (

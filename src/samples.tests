@@ -31,6 +31,15 @@ pub fn level_points(columns: Int, rows: Int) -> Map<Label, Point> {
   points
 }
 
+// Each of these is the text of a file that has these lines below its headings.
+pub fn grid_file(lines: [Str]) -> Text { csv_file("corner,x,y,z", lines) }
+pub fn class_file(lines: [Str]) -> Text { csv_file("class,max_edge,max_warp", lines) }
+pub fn layout_file(lines: [Str]) -> Text { csv_file("panel,shape,without", lines) }
+
+fn csv_file(headings: Str, lines: [Str]) -> Text {
+  "{headings}\n" + lines.map(line => "{line}\n").join("")
+}
+
 // Reads these lines of a layout, for the rectangle that the points span.
 pub fn layout_for(points: Map<Label, Point>, lines: Str) -> Layout {
   input.read_layout("panel,shape,without\n{lines}", grids.rectangle_of(points))
