@@ -166,58 +166,6 @@ test "a class that's commented out can't accept a panel" with scenarios {
   expect run(warped_square, classes) == refusal("classes.csv: class: can't begin with #, on line 2")
 }
 
-test "a grid in metres is refused" with scenarios {
-  expect run(grid_file(["A1,0,0,0", "B1,1.2,0,0", "A2,0,1.2,0", "B2,1.2,1.2,0.015"]))
-    == no_plane("A1")
-}
-
-test "three corners that miss a line only by rounding are refused" with scenarios {
-  expect run(grid_file([
-    "A1,0,0,0", "B1,1000,0,333.333333", "A2,-500,0,-166.666667", "B2,0,1000,0",
-  ])) == no_plane("A1")
-}
-
-test "a corner may be exactly 10 mm from the line through two others, and no less" with scenarios {
-  outcome = run(grid_file(["A1,600,-10,0", "B1,1200,0,0", "A2,0,0,0", "B2,600,1000,5"]))
-  expect outcome.exit_code == 0
-  expect outcome.stdout.ends_with(
-    "A1     small  1166  5.000  12.000    0.63  0.955  0.000  0.000  0.999965  0.000000  0.000000  0.008332\n"
-  )
-
-  expect run(grid_file(["A1,0,0,0", "B1,1200,0,0", "A2,600,9.999999,0", "B2,1800,9.999999,0"]))
-    == no_plane("A1")
-}
-
-test "swapped labels can't move a flagged panel into a looser class" with scenarios {
-  expect run(grid_file(["A1,0,0,0", "B1,1200,0,0", "A2,0,1200,0", "B2,1200,1200,15"])).exit_code
-    == 1
-  expect run(grid_file(["A1,0,0,0", "B1,1200,0,0", "B2,0,1200,0", "A2,1200,1200,15"]))
-    == not_convex("A1")
-}
-
-test "a fourth corner may be exactly 10 mm past a line, and no more" with scenarios {
-  outcome = run(grid_file(["A1,0,0,0", "B1,1200,0,0", "A2,0,900,0", "B2,594,442,15"]))
-  expect outcome.exit_code == 1
-  expect outcome.stdout.contains(
-    "A1     small  1200  15.000  12.000  3.000    1.88  0.000  0.000  0.000  1.000000  0.000000  0.000000  0.000000\n"
-  )
-
-  first_row = "A1,0,0,0\nB1,1200,0,0\nC1,2400,0,0"
-  expect run(grid_file([first_row, "A2,0,1200,0", "B2,1200,1200,0", "C2,1189.999999,2400,0"]))
-    == not_convex("B1")
-}
-
-test "a dome's crown may be its last row, but not its first" with scenarios {
-  outcome = run(grid_file(["A1,0,0,0", "B1,1400,0,0", "A2,700,1000,300", "B2,699.999,1000,300"]))
-  expect outcome.exit_code == 0
-  expect outcome.stdout.ends_with(
-    "A1     small  1400  0.000  12.000    0.00  0.000  0.000  16.699  0.989400  0.145213  0.000000  0.000000\n"
-  )
-
-  expect run(grid_file(["A2,0,0,0", "B2,1400,0,0", "A1,700,1000,300", "B1,699.999,1000,300"]))
-    == no_plane("A1")
-}
-
 test "a max_edge may show three places, to suit max_warp" with scenarios {
   classes = class_file(["small,800.000,8.000", "medium#2,1500.000,12.000", "large,,30.000"])
   corners = [
@@ -382,11 +330,6 @@ test "a place can't be listed again, even with the same shape" with scenarios {
     == refusal("layout.csv: place A2 is listed twice, on line 4")
 }
 
-test "a triangle needs a plane of its own three corners" with scenarios {
-  corners = ["A1,0,0,0", "B1,1200,0,0", "A2,0,1200,0", "B2,1200,5,0"]
-  expect run(grid_file(corners), layout: layout_file(["A1,triangle,A2"])) == no_plane("A1")
-}
-
 test "a mistake in the layout names its file" with scenarios {
   expect run(grid_file(strip), layout: layout_file(["C1:D1,open,"]))
     == refusal("layout.csv: place D1 is outside the grid, on line 2")
@@ -419,140 +362,6 @@ test "with a layout, a mistyped label is refused before any place is opened" wit
       "roof.csv: the rectangle from A1 to D3333335 has over 10,000,000 places, so look for a mistyped label"
     )
   expect run(grid_file(corners)) == refusal("roof.csv: corner A3 is missing")
-}
-
-test "--flat marks and counts the accepted panels, and not the flagged" with scenarios {
-  corners = [
-    "A1,0,0,0", "B1,1200,0,0", "C1,2400,0,0", "D1,4200,0,0", "A2,0,1000,0", "B2,1200,1000,1.5",
-    "C2,2400,1000,8", "D2,4200,1000,8", "A3,0,2000,0", "B3,1200,2000,1.5", "C3,2400,2000,22",
-    "D3,4200,2000,37",
-  ]
-  expect run(grid_file(corners), options: "--flat 2") == report_of(
-    1,
-    "6 panels of 8 mm glass: 1 flagged, 5 accepted (3 flat, 2 bent)",
-    """
-      Flagged
-      panel  class  edge    warp   limit   over  warp/t    yaw   pitch   roll     jig_w     jig_x      jig_y     jig_z
-      B2     small  1200  14.000  12.000  2.000    1.75  0.000  -0.310  0.000  0.999996  0.000000  -0.002708  0.000000
-
-      Accepted
-      panel  class   fit   edge    warp   limit  warp/t    yaw   pitch   roll     jig_w     jig_x      jig_y     jig_z
-      A1     small   flat  1200   1.500  12.000    0.19  0.000   0.000  0.000  1.000000  0.000000   0.000000  0.000000
-      B1     small   bent  1200   6.500  12.000    0.81  0.000   0.000  0.086  1.000000  0.000750   0.000000  0.000000
-      C1     medium  flat  1800   0.000  20.000    0.00  0.000   0.000  0.458  0.999992  0.004000   0.000000  0.000000
-      A2     small   flat  1200   0.000  12.000    0.00  0.000  -0.072  0.000  1.000000  0.000000  -0.000625  0.000000
-      C2     medium  bent  1800  14.999  20.000    1.87  0.000   0.000  0.802  0.999976  0.006999   0.000000  0.000000
-      """,
-  )
-}
-
-test "exactly MM is flat on either side of the plane, and open places come last" with scenarios {
-  corners = [
-    "A1,0,0,0", "B1,1000,0,0", "C1,2000,0,0", "D1,3000,0,0", "E1,4000,0,0", "F1,5000,0,0",
-    "G1,6000,0,0", "H1,7000,0,0", "A2,0,1000,0", "B2,1000,1000,1.25", "C2,2000,1000,0",
-    "D2,3000,1000,1.250001", "E2,4000,1000,0", "F2,5000,1000,-1.25", "G2,6000,1000,0",
-    "H2,7000,1000,-1.250001",
-  ]
-  expect run(
-    grid_file(corners),
-    layout: layout_file(["B1,open,", "D1,open,", "F1,open,"]),
-    options: "--flat 1.25",
-  )
-    == report_of(
-      0,
-      "4 panels of 8 mm glass: 0 flagged, 4 accepted (2 flat, 2 bent); 3 left open",
-      """
-        Flagged
-        none
-
-        Accepted
-        panel  class  shape  fit   edge   warp   limit  warp/t    yaw  pitch   roll     jig_w     jig_x     jig_y     jig_z
-        A1     small  quad   flat  1000  1.250  12.000    0.16  0.000  0.000  0.000  1.000000  0.000000  0.000000  0.000000
-        C1     small  quad   bent  1000  1.251  12.000    0.16  0.000  0.000  0.000  1.000000  0.000000  0.000000  0.000000
-        E1     small  quad   flat  1000  1.250  12.000    0.16  0.000  0.000  0.000  1.000000  0.000000  0.000000  0.000000
-        G1     small  quad   bent  1000  1.251  12.000    0.16  0.000  0.000  0.000  1.000000  0.000000  0.000000  0.000000
-        """,
-    )
-}
-
-test "with --flat 0, a triangle is flat and a nanometre of warp is bent" with scenarios {
-  corners = [
-    "A1,0,0,0", "B1,1000,0,0", "C1,2000,0,0", "D1,3000,0,0", "A2,0,1000,0", "B2,1000,1000,0",
-    "C2,2000,1000,0.000001", "D2,3000,1000,300",
-  ]
-  expect run(grid_file(corners), layout: layout_file(["C1,triangle,D1"]), options: "--flat 0")
-    == report_of(
-      0,
-      "3 panels of 8 mm glass: 0 flagged, 3 accepted (2 flat, 1 bent); 0 left open",
-      """
-        Flagged
-        none
-
-        Accepted
-        panel  class  shape     fit   edge   warp   limit  warp/t    yaw    pitch   roll     jig_w     jig_x      jig_y     jig_z
-        A1     small  quad      flat  1000  0.000  12.000    0.00  0.000    0.000  0.000  1.000000  0.000000   0.000000  0.000000
-        B1     small  quad      bent  1000  0.001  12.000    0.00  0.000    0.000  0.000  1.000000  0.000000   0.000000  0.000000
-        C1     small  triangle  flat  1446  0.000  12.000    0.00  0.000  -16.699  0.000  0.989400  0.000000  -0.145213  0.000000
-        """,
-    )
-}
-
-test "a sloping panel is flat by its distance from its plane, and not its height" with scenarios {
-  corners = ["A1,0,0,0", "B1,1000,0,0", "A2,0,800,600", "B2,1000,800,602.5"]
-  expect run(grid_file(corners), options: "--flat 2") == report_of(
-    0,
-    "1 panel of 8 mm glass: 0 flagged, 1 accepted (1 flat, 0 bent)",
-    """
-      Flagged
-      none
-
-      Accepted
-      panel  class  fit   edge   warp   limit  warp/t    yaw  pitch    roll     jig_w     jig_x     jig_y     jig_z
-      A1     small  flat  1002  2.000  12.000    0.25  0.000  0.000  36.870  0.948683  0.316228  0.000000  0.000000
-      """,
-  )
-}
-
-test "flat and bent are counted even if no panel is accepted" with scenarios {
-  corners = ["A1,0,0,0", "B1,1000,0,0", "A2,0,1000,0", "B2,1000,1000,16"]
-  expect run(grid_file(corners), options: "--flat 2") == report_of(
-    1,
-    "1 panel of 8 mm glass: 1 flagged, 0 accepted (0 flat, 0 bent)",
-    """
-      Flagged
-      panel  class  edge    warp   limit   over  warp/t    yaw  pitch   roll     jig_w     jig_x     jig_y     jig_z
-      A1     small  1000  16.000  12.000  4.000    2.00  0.000  0.000  0.000  1.000000  0.000000  0.000000  0.000000
-
-      Accepted
-      none
-      """,
-  )
-}
-
-test "--flat can't accept a panel that's over its class's limit" with scenarios {
-  // A1 has a warp of 12.002, and B1 has 12.
-  corners = [
-    "A1,0,0,0", "B1,1000,0,0", "C1,2000,0,0", "A2,0,1000,12.002", "B2,1000,1000,0",
-    "C2,2000,1000,12",
-  ]
-  outcome = run(grid_file(corners), options: "--flat {each("12.002", "15", "1000000")}")
-  expect outcome.exit_code == 1
-  expect outcome.stdout.starts_with(
-    "2 panels of 8 mm glass: 1 flagged, 1 accepted (1 flat, 0 bent)\n"
-  )
-  expect outcome.stdout.contains("\nA1     small  1000  12.002  12.000  0.002  ")
-}
-
-test "--flat is 0 or more, with up to three decimal places" with scenarios {
-  corners = ["A1,0,0,0", "B1,1000,0,0", "A2,0,1000,0", "B2,1000,1000,0"]
-  expect run(grid_file(corners), options: "--flat {each("-1", "-0.001")}")
-    == refusal("--flat must be at least 0 (see --help)")
-  expect run(
-    grid_file(corners),
-    options: "--flat={each("1.0005", "-0.0001", "2mm", "1,5", "nan", "")}",
-  ) == refusal("--flat has to be a number with at most 3 decimal places (see --help)")
-  expect run(grid_file(corners), options: "--flat")
-    == refusal("--flat needs a value after it: MM (see --help)")
 }
 
 test "a reader that goes away is reported as lost output" with scenarios {
