@@ -1,31 +1,17 @@
 import random
-import ./grids { Grid }
+import ./sample_files {
+  FileKind, error_in, four_by_three, read_grid, square, three_classes, three_places, unclosed_quote,
+  with_changed_cells,
+}
 import ./samples { label, point }
 
-const square = "corner,x,y,z\nA1,0,0,0\nB1,1000,0,0\nA2,0,1000,0\nB2,1000,1000,5\n"
 const class_header = "class,max_edge,max_warp\n"
-const three_classes = "class,max_edge,max_warp\nS,1500,12\nM,2500,20\nL,,30\n"
-
-fn read_grid(text: Str) -> Grid { Grid(read_corners(text)) }
-
-fn grid_error(text: Str) -> Text {
-  _ = read_grid(text) catch e { return "{e}" }
-  "no error"
-}
-
-fn classes_error(text: Str) -> Text {
-  _ = read_classes(text) catch e { return "{e}" }
-  "no error"
-}
-
-fn unclosed_quote(line: Int) -> Text {
-  "a quote isn't closed, on line {line} (a cell can't have a line break, so look for a ditto mark or a note of several lines)"
-}
+const layout_header = "panel,shape,without\n"
 
 test "a spreadsheet's export is read, with its rows and columns in any order" {
-  text = "\u{feff}Z, X, Y, Corner, note\r\n5, 1e3, 1000, B2, ridge\r\n0,0,0,A1,\r\n\r\n0,0,1000,A2,\r\n0,1000,0,B1,"
+  text = "\u{feff}Z, X, Y, Corner, note\r\n15, 1e3, 1000, B2, ridge\r\n0,0,0,A1,\r\n\r\n0,0,1000,A2,\r\n0,1000,0,B1,"
   expect read_grid(text).points == read_grid(square).points
-  expect read_grid(text).corners_of(label("A1")).fourth == point(1000, 1000, 5)
+  expect read_grid(text).corners_of(label("A1")).fourth == point(1000, 1000, 15)
 }
 
 test "any grid reads back, whatever the order of its lines and columns" (
@@ -53,17 +39,18 @@ test "any grid reads back, whatever the order of its lines and columns" (
 }
 
 test "a mistake in the grid is explained" {
-  expect grid_error(square + "B1,1000,0,0") == "corner B1 is given twice, on line 6"
-  expect grid_error(square + "c1,0,0,0") == `"c1" isn't a label such as A1 or AB12, on line 6`
-  expect grid_error(square + "C1,0,2m,0")
+  expect error_in(:grid, square + "B1,1000,0,0") == "corner B1 is given twice, on line 6"
+  expect error_in(:grid, square + "c1,0,0,0") == `"c1" isn't a label such as A1 or AB12, on line 6`
+  expect error_in(:grid, square + "C1,0,2m,0")
     == `"2m" isn't a number of millimetres from -1e12 to 1e12, on line 6`
-  expect grid_error(square + "C1,0,0,0") == "corner C2 is missing"
-  expect grid_error(square + "C1,0,0,0,5")
+  expect error_in(:grid, square + "C1,0,0,0") == "corner C2 is missing"
+  expect error_in(:grid, square + "C1,0,0,0,5")
     == "a row has a different number of cells than the header, on line 6"
-  expect grid_error("corner,x,y\nA1,0,0") == "z: there's no column with this name, on line 2"
-  expect grid_error("corner,x,y,z,Z\nA1,0,0,0,9") == "two columns have the same name, on line 1"
-  expect grid_error(square + "\"A3,0,2000,0\nB3,1000,2000,0") == unclosed_quote(6)
-  expect grid_error("") == "a grid needs at least two columns and two rows of corners"
+  expect error_in(:grid, "corner,x,y\nA1,0,0") == "z: there's no column with this name, on line 2"
+  expect error_in(:grid, "corner,x,y,z,Z\nA1,0,0,0,9")
+    == "two columns have the same name, on line 1"
+  expect error_in(:grid, square + "\"A3,0,2000,0\nB3,1000,2000,0") == unclosed_quote(6)
+  expect error_in(:grid, "") == "a grid needs at least two columns and two rows of corners"
 }
 
 // What people type in a column of notes.
@@ -80,15 +67,8 @@ table Note     | typed: Str      | is_allowed: Bool {
 
 type NoteColumn = Int where 0 <= it <= 3
 
-fn with_notes(lines: [Str], notes: [Note], column: NoteColumn) -> Text {
-  var text = ""
-  for at, line in lines {
-    var cells = line.split(',').list()
-    cells.insert(column, notes[at].typed)
-    text.add("{cells.join(",")}\n")
-  }
-
-  text
+fn with_notes(plain: Str, notes: [Note], column: NoteColumn) -> Text {
+  with_changed_cells(plain, (at, edit cells) => cells.insert(column, notes[at].typed))
 }
 
 test "whatever its notes say, a grid is read whole or refused" (
@@ -96,7 +76,7 @@ test "whatever its notes say, a grid is read whole or refused" (
   column: NoteColumn,
 ) {
   plain = square + "A3,0,2000,0\nB3,1000,2000,90\n"
-  grid = read_grid(with_notes(plain.lines(), notes, column)) catch _ {
+  grid = read_grid(with_notes(plain, notes, column)) catch _ {
     expect notes.any(note => not note.is_allowed)
     return
   }
@@ -108,7 +88,7 @@ test "whatever their notes say, the classes are all read or refused" (
   notes: [Note; 4],
   column: NoteColumn,
 ) {
-  size_classes = read_classes(with_notes(three_classes.lines(), notes, column)) catch _ {
+  size_classes = read_classes(with_notes(three_classes, notes, column)) catch _ {
     expect notes.any(note => not note.is_allowed)
     return
   }
@@ -130,17 +110,11 @@ table Heading | typed: Str {
 type ExtraColumns = List<(Heading, NoteColumn)> where it.size <= 4
 
 fn with_columns(plain: Str, extras: ExtraColumns) -> Text {
-  var text = ""
-  for at, line in plain.lines() {
-    var cells = line.split(',').list()
+  with_changed_cells(plain, (at, edit cells) => {
     for (heading, column) in extras {
       cells.insert(column, if at == 0 { heading.typed } else { "7" })
     }
-
-    text.add("{cells.join(",")}\n")
-  }
-
-  text
+  })
 }
 
 test "extra columns change nothing, unless one repeats a heading that's read" (
@@ -149,14 +123,14 @@ test "extra columns change nothing, unless one repeats a heading that's read" (
   ambiguous = "two columns have the same name, on line 1"
   grid = with_columns(square, extras)
   if extras.any(((heading, _)) => heading is :x | :capital_x) {
-    expect grid_error(grid) == ambiguous
+    expect error_in(:grid, grid) == ambiguous
   } else {
     expect read_grid(grid).points == read_grid(square).points
   }
 
   size_classes = with_columns(three_classes, extras)
   if extras.any(((heading, _)) => heading is :max_warp) {
-    expect classes_error(size_classes) == ambiguous
+    expect error_in(:classes, size_classes) == ambiguous
   } else {
     expect read_classes(size_classes).all == read_classes(three_classes).all
   }
@@ -206,7 +180,7 @@ fn check_max_edge(whole: Edge, places: Places, last_digit: Int) {
   fraction = if places == 0 { "" } else { ".{last_digit.zero_pad(places)}" }
   text = "{class_header}S,{each("", " ", "+", "00")}{whole}{fraction},12\nL,,30"
   if (places > 0 and last_digit != 0) or (places == 3 and whole < 100) {
-    expect classes_error(text) == "max_edge: must be a whole number, on line 2"
+    expect error_in(:classes, text) == "max_edge: must be a whole number, on line 2"
   } else {
     expect read_classes(text).all[0].max_edge == whole
   }
@@ -238,15 +212,16 @@ test "spaces around a cell in quotes don't matter" {
 test "a spreadsheet's blank row is skipped, and still counts as a line" {
   expect read_grid(square + ",,,\n").points == read_grid(square).points
   expect read_classes(three_classes + ",,\n").all == read_classes(three_classes).all
-  expect grid_error(",,,\n{square},,,\n,0,0,0") == `"" isn't a label such as A1 or AB12, on line 8`
+  expect error_in(:grid, ",,,\n{square},,,\n,0,0,0")
+    == `"" isn't a label such as A1 or AB12, on line 8`
 }
 
 test "a cell of several lines is refused where its quote opens" {
   cell = each("\"S\n,\nM\"", "\"see\r\nS-12\"", "\"see\rS-12\"", "\"S\r\"")
-  expect classes_error("{class_header}{cell},,12") == unclosed_quote(2)
-  expect classes_error("\nclass,max_edge,max_warp,{cell}\nS,,12,") == unclosed_quote(2)
-  expect grid_error("corner,x,y,z,note\nA1,0,0,0,\nB1,1000,0,0,{cell}\n") == unclosed_quote(3)
-  expect layout_error("panel,shape,without,note\nA1,open,,{cell}\n") == unclosed_quote(2)
+  expect error_in(:classes, "{class_header}{cell},,12") == unclosed_quote(2)
+  expect error_in(:classes, "\nclass,max_edge,max_warp,{cell}\nS,,12,") == unclosed_quote(2)
+  expect error_in(:grid, "corner,x,y,z,note\nA1,0,0,0,\nB1,1000,0,0,{cell}\n") == unclosed_quote(3)
+  expect error_in(:layout, "panel,shape,without,note\nA1,open,,{cell}\n") == unclosed_quote(2)
 }
 
 test "two columns that are ignored may have the same heading" {
@@ -255,11 +230,11 @@ test "two columns that are ignored may have the same heading" {
 }
 
 test "a mistake in the classes is explained" {
-  expect classes_error(class_header) == "there are no size classes"
-  expect classes_error(class_header + "M,2500,20\nS,1500,12\nL,,30")
+  expect error_in(:classes, class_header) == "there are no size classes"
+  expect error_in(:classes, class_header + "M,2500,20\nS,1500,12\nL,,30")
     == "class S must take longer edges than the class before it"
-  expect classes_error(class_header + "S,1500,12\nS,,30") == "two classes are named S"
-  expect classes_error("class,max_warp\nS,1")
+  expect error_in(:classes, class_header + "S,1500,12\nS,,30") == "two classes are named S"
+  expect error_in(:classes, "class,max_warp\nS,1")
     == "max_edge: there's no column with this name, on line 2"
 
   (row, reason) = each(
@@ -275,16 +250,7 @@ test "a mistake in the classes is explained" {
     ("S,-1,1", "max_edge: must be at least 0"),
     (",,1", "class: can't be blank"),
   )
-  expect classes_error(class_header + row) == "{reason}, on line 2"
-}
-
-const layout_header = "panel,shape,without\n"
-const three_places = "panel,shape,without\nA1,open,\nB1,triangle,B1\nC2:D3,open,\n"
-const four_by_three = Rectangle { columns: 4, rows: 3 }
-
-fn layout_error(text: Str) -> Text {
-  _ = read_layout(text, four_by_three) catch e { return "{e}" }
-  "no error"
+  expect error_in(:classes, class_header + row) == "{reason}, on line 2"
 }
 
 test "a layout is read by the same rules as the other files" {
@@ -293,8 +259,10 @@ test "a layout is read by the same rules as the other files" {
   layout = read_layout(text, four_by_three)
   expect ["A1", "B1", "C2", "D3"].map(name => layout.shape_at(label(name)))
     == [:open, :quad, :open, :open]
-  expect layout_error("panel,shape,without,Shape\n") == "two columns have the same name, on line 1"
-  expect layout_error("panel,shape,without,note\nA1,open,,\"\nB1,open,,\"\n") == unclosed_quote(2)
+  expect error_in(:layout, "panel,shape,without,Shape\n")
+    == "two columns have the same name, on line 1"
+  expect error_in(:layout, "panel,shape,without,note\nA1,open,,\"\nB1,open,,\"\n")
+    == unclosed_quote(2)
 }
 
 // How a line may end, under two headings that are ignored.
@@ -346,27 +314,21 @@ test "no two slips in the notes can lose a line of the layout" {
 fn with_comment(plain: Str, line_number: Int, mark: Str) -> Text {
   first = each(0..plain.lines()[0].split(',').count())
   quote = each("", `"`)
-  var text = ""
-  for at, line in plain.lines() {
-    var cells = line.split(',').map(cell => Text(cell))
+  with_changed_cells(plain, (at, edit cells) => {
     cells.swap(0, first)
     if at + 1 == line_number { cells[0] = "{quote}{mark}{cells[0]}{quote}" }
-    text.add("{cells.join(",")}\n")
-  }
-
-  text
+  })
 }
 
 test "a line that's commented out is refused, in every file" {
   line = each(2..=4)
   mark = each("", " ", "\t ", "\u{a0}", "\u{feff}") + each("#", "# ", "##")
-  message = match each("grid", "classes", "layout") {
-    "grid" => grid_error(with_comment(square, line, mark))
-    "classes" => classes_error(with_comment(three_classes, line, mark))
-    else => layout_error(with_comment(three_places, line, mark))
-  }
-
-  expect message.ends_with(", on line {line}")
+  (kind, plain) = each(
+    (FileKind.grid, square),
+    (FileKind.classes, three_classes),
+    (FileKind.layout, three_places),
+  )
+  expect error_in(kind, with_comment(plain, line, mark)).ends_with(", on line {line}")
 }
 
 test "a # later in a class's name is part of it" {
@@ -376,9 +338,9 @@ test "a # later in a class's name is part of it" {
 
 test "a layout may list nothing, but it needs its headings" {
   expect read_layout(layout_header + each("", ",,\n"), four_by_three) == Layout(four_by_three)
-  expect layout_error(each("", "B1,open,\n", "B1,open,\nC1,open,\n"))
+  expect error_in(:layout, each("", "B1,open,\n", "B1,open,\nC1,open,\n"))
     == "panel: there's no column with this name, on line 1"
-  expect layout_error("\npanel,shape\nB1,open")
+  expect error_in(:layout, "\npanel,shape\nB1,open")
     == "without: there's no column with this name, on line 2"
 }
 
@@ -401,7 +363,7 @@ test "a mistake in the layout is explained" {
     ("D1:E1,open,", "place E1 is outside the grid"),
     ("A2:B3,open,", "place A2 is listed twice"),
   )
-  expect layout_error("{layout_header}A1:A2,open,\n{row}") == "{reason}, on line 3"
+  expect error_in(:layout, "{layout_header}A1:A2,open,\n{row}") == "{reason}, on line 3"
 }
 
 type Position = Int where 1 <= it <= 5
@@ -440,7 +402,7 @@ fn shape_cells(column: Int, row: Int, without: (Step, Step)?) -> Text {
 }
 
 test "a layout has to leave some glass" {
-  expect layout_error(layout_header + "A1:B3,open,\nC1:D3,open,")
+  expect error_in(:layout, layout_header + "A1:B3,open,\nC1:D3,open,")
     == "every place is open, which leaves no glass"
 }
 
@@ -453,7 +415,7 @@ test "a damaged file is read or refused, and never panics" (position: u8, new_by
   ).bytes
   at = Int(position) % bytes.size
   if new_byte is some(byte) { bytes[at] = byte } else { bytes.truncate(at) }
-  _ = grid_error(bytes.utf8_lossy())
-  _ = classes_error(bytes.utf8_lossy())
-  _ = layout_error(bytes.utf8_lossy())
+  _ = error_in(:grid, bytes.utf8_lossy())
+  _ = error_in(:classes, bytes.utf8_lossy())
+  _ = error_in(:layout, bytes.utf8_lossy())
 }

@@ -1,8 +1,10 @@
 // These tests run the real main on a simulated machine. The ones here are about the command as a
 // whole, and end_to_end/ has a file for each of its features.
 import server/scenarios { CommandResult, run_command, start_command, write_file }
-import ./end_to_end/answers { example_report, no_plane, refusal, report_of, unclosed_quote }
-import ./samples { class_file, four_squares, grid_file, layout_file, strip, warped_square }
+import ./end_to_end/answers { example_report, no_plane, refusal, report_of }
+import ./sample_files {
+  class_file, four_squares, grid_file, layout_file, square, strip, unclosed_quote,
+}
 
 const example_roof: Str = embed "../example/roof.csv"
 const example_classes: Str = embed "../example/classes.csv"
@@ -136,7 +138,7 @@ test "ditto marks in a note can't hide a size class" with scenarios {
     medium,2500,20,"
     large,,30,laminated
     """
-  expect run(grid, classes) == unclosed_quote("classes.csv", 3)
+  expect run(grid, classes) == refusal("classes.csv: {unclosed_quote(3)}")
 }
 
 test "ditto marks can't hide a size class after a short line" with scenarios {
@@ -147,12 +149,12 @@ test "ditto marks can't hide a size class after a short line" with scenarios {
     large,1500,12,",checked
     huge,,30,Acme,
     """
-  expect run(warped_square, classes) == unclosed_quote("classes.csv", 3)
+  expect run(square, classes) == refusal("classes.csv: {unclosed_quote(3)}")
 }
 
 test "ditto marks can't hide a size class after a lone CR" with scenarios {
   classes = "class,max_edge,max_warp,source\nsmall,500,5,Acme\nmedium,800,8,\"\rlarge,1500,12,\"\nhuge,,30,Acme\n"
-  expect run(warped_square, classes) == unclosed_quote("classes.csv", 3)
+  expect run(square, classes) == refusal("classes.csv: {unclosed_quote(3)}")
 }
 
 test "a stray quote in a heading can't hide a layout's openings" with scenarios {
@@ -161,7 +163,7 @@ test "a stray quote in a heading can't hide a layout's openings" with scenarios 
     B2,open,,hatch,checked
     A1,open,,vent 24",checked
     """
-  expect run(four_squares, layout: layout) == unclosed_quote("layout.csv", 1)
+  expect run(four_squares, layout: layout) == refusal("layout.csv: {unclosed_quote(1)}")
 }
 
 test "a row of quoted spaces is blank, in every file" with scenarios {

@@ -17,12 +17,6 @@ pub fn not_convex(panel: Str) -> CommandResult {
   refusal("roof.csv: panel {panel} isn't convex, so look for swapped labels")
 }
 
-pub fn unclosed_quote(file: Str, line: Int) -> CommandResult {
-  refusal(
-    "{file}: a quote isn't closed, on line {line} (a cell can't have a line break, so look for a ditto mark or a note of several lines)"
-  )
-}
-
 // A report is its summary, the example's legend, and then its lists.
 pub fn report_of(exit_code: u8, summary: Str, lists: Str) -> CommandResult {
   legend = example_report.lines()[1..4].join("\n")

@@ -1,7 +1,7 @@
 // With --flat, each accepted panel is called flat or bent.
 import server/scenarios
 import ../main { run }
-import ../samples { grid_file, layout_file }
+import ../sample_files { grid_file, layout_file }
 import ./answers { refusal, report_of }
 
 test "--flat marks and counts the accepted panels, and not the flagged" with scenarios {

@@ -3,7 +3,7 @@ import vectors { vec3 }
 import server/scenarios { CommandResult }
 import ../main { run }
 import ../rotations { Angles, JigRotation }
-import ../samples { class_file, grid_file, layout_file }
+import ../sample_files { class_file, grid_file, layout_file }
 import ../textbook { jig_length, turn_by_angles, turn_by_jig }
 import ./model {
   FlatTenths, Job, Limits, ModelLayout, ModelPoint, ModelReport, ModelRow, ModelThickness, Position,

@@ -1,7 +1,7 @@
 // A layout opens some places, and makes triangles of others.
 import server/scenarios
 import ../main { run }
-import ../samples { grid_file, layout_file, strip }
+import ../sample_files { grid_file, layout_file, strip }
 import ./answers { refusal, report_of }
 
 // README.md's ragged roof.

@@ -1,7 +1,7 @@
 // A panel that has no plane, or isn't convex, refuses the grid.
 import server/scenarios
 import ../main { run }
-import ../samples { grid_file, layout_file }
+import ../sample_files { grid_file, layout_file }
 import ./answers { no_plane, not_convex }
 
 // No plane

@@ -1,7 +1,7 @@
 // A panel is flagged by the limit of its size class.
 import server/scenarios
 import ../main { run }
-import ../samples { class_file, grid_file, warped_square }
+import ../sample_files { class_file, grid_file, square }
 import ./answers { refusal, report_of }
 
 test "a panel far from the origin is flagged for a warp in its last digits" with scenarios {
@@ -35,11 +35,11 @@ test "a max_edge may show three places, to suit max_warp" with scenarios {
 }
 
 test "a max_edge of 2.000 may mean 2000, so it's refused" with scenarios {
-  expect run(warped_square, class_file(["small,1.000,12", "medium,2.000,20", "large,,30"]))
+  expect run(square, class_file(["small,1.000,12", "medium,2.000,20", "large,,30"]))
     == refusal("classes.csv: max_edge: must be a whole number, on line 2")
 }
 
 test "a class that's commented out can't accept a panel" with scenarios {
   classes = class_file(["# small,1200,20", "small,1500,12", "medium,2500,20", "large,,30"])
-  expect run(warped_square, classes) == refusal("classes.csv: class: can't begin with #, on line 2")
+  expect run(square, classes) == refusal("classes.csv: class: can't begin with #, on line 2")
 }
