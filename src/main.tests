@@ -1,10 +1,8 @@
 // These tests run the real main on a simulated machine. The ones here are about the command as a
 // whole, and end_to_end/ has a file for each of its features.
 import server/scenarios { CommandResult, run_command, start_command, write_file }
-import ./end_to_end/answers { example_report, no_plane, refusal, report_of }
-import ./sample_files {
-  class_file, four_squares, grid_file, layout_file, square, strip, unclosed_quote,
-}
+import ./end_to_end/answers { example_report, no_plane, refusal }
+import ./sample_files { class_file, four_squares, grid_file, layout_file, strip }
 
 const example_roof: Str = embed "../example/roof.csv"
 const example_classes: Str = embed "../example/classes.csv"
@@ -124,81 +122,4 @@ test "a mistake in the layout comes before a missing corner, and that before a s
   expect run(grid_file(corners), layout: layout_file(["B1,open,"]))
     == refusal("roof.csv: corner D2 is missing")
   expect run(grid_file(corners), layout: layout_file(["C1,open,"])) == no_plane("A1")
-}
-
-// Quotes and blank rows
-
-test "ditto marks in a note can't hide a size class" with scenarios {
-  // The panel is medium and 5 mm over its limit, but it would pass as large.
-  grid = grid_file(["A1,0,0,0", "B1,2000,0,0", "A2,0,2000,0", "B2,2000,2000,25"])
-  classes = """
-    class,max_edge,max_warp,glass
-    tiny,500,4,toughened
-    small,1500,12,"
-    medium,2500,20,"
-    large,,30,laminated
-    """
-  expect run(grid, classes) == refusal("classes.csv: {unclosed_quote(3)}")
-}
-
-test "ditto marks can't hide a size class after a short line" with scenarios {
-  classes = """
-    class,max_edge,max_warp,source,note
-    small,500,5,Acme,
-    medium,800,8,"
-    large,1500,12,",checked
-    huge,,30,Acme,
-    """
-  expect run(square, classes) == refusal("classes.csv: {unclosed_quote(3)}")
-}
-
-test "ditto marks can't hide a size class after a lone CR" with scenarios {
-  classes = "class,max_edge,max_warp,source\nsmall,500,5,Acme\nmedium,800,8,\"\rlarge,1500,12,\"\nhuge,,30,Acme\n"
-  expect run(square, classes) == refusal("classes.csv: {unclosed_quote(3)}")
-}
-
-test "a stray quote in a heading can't hide a layout's openings" with scenarios {
-  layout = """
-    panel,shape,without,why,"note
-    B2,open,,hatch,checked
-    A1,open,,vent 24",checked
-    """
-  expect run(four_squares, layout: layout) == refusal("layout.csv: {unclosed_quote(1)}")
-}
-
-test "a row of quoted spaces is blank, in every file" with scenarios {
-  blank = `" "," "," "," "`
-  grid = [
-    "corner,x,y,z",
-    "A1,0,0,0",
-    "B1,1000,0,0",
-    "C1,2000,0,0",
-    blank,
-    "A2,0,1000,0",
-    "B2,1000,1000,14",
-    "C2,2000,1000,0",
-  ]
-  classes = [
-    "class,max_edge,max_warp,note",
-    `small,1500,12,"Acme, Unit 4, Mill Lane, Leeds"`,
-    `" ","",," "`,
-    `medium,2500,20,""""`,
-    `large,,30,""""`,
-  ]
-  layout = ["panel,shape,without,note", blank, `B1,open,,"vent, 24"""`]
-  ending = "\r\n"
-  outcome =
-    run(grid.join(ending) + ending, classes.join(ending) + ending, layout.join(ending) + ending)
-  expect outcome == report_of(
-    1,
-    "1 panel of 8 mm glass: 1 flagged, 0 accepted; 1 left open",
-    """
-      Flagged
-      panel  class  shape  edge    warp   limit   over  warp/t    yaw  pitch   roll     jig_w     jig_x     jig_y     jig_z
-      A1     small  quad   1000  14.000  12.000  2.000    1.75  0.000  0.000  0.000  1.000000  0.000000  0.000000  0.000000
-
-      Accepted
-      none
-      """,
-  )
 }

@@ -3,14 +3,15 @@ import ./grids { Grid }
 import ./input
 import ./layouts { Rectangle }
 
-// Each of these is the text of a file that has these lines below its headings.
-pub fn grid_file(lines: [Str]) -> Text { csv_file("corner,x,y,z", lines) }
-pub fn class_file(lines: [Str]) -> Text { csv_file("class,max_edge,max_warp", lines) }
-pub fn layout_file(lines: [Str]) -> Text { csv_file("panel,shape,without", lines) }
+pub const class_header = "class,max_edge,max_warp\n"
+pub const layout_header = "panel,shape,without\n"
 
-fn csv_file(headings: Str, lines: [Str]) -> Text {
-  "{headings}\n" + lines.map(line => "{line}\n").join("")
-}
+// Each of these is the text of a file that has these lines below its headings.
+pub fn grid_file(lines: [Str]) -> Text { "corner,x,y,z\n" + as_text(lines) }
+pub fn class_file(lines: [Str]) -> Text { class_header + as_text(lines) }
+pub fn layout_file(lines: [Str]) -> Text { layout_header + as_text(lines) }
+
+fn as_text(lines: [Str]) -> Text { lines.map(line => "{line}\n").join("") }
 
 // One level square of 1000 mm, with a warp of 15 mm.
 pub const square = "corner,x,y,z\nA1,0,0,0\nB1,1000,0,0\nA2,0,1000,0\nB2,1000,1000,15\n"
