@@ -1,8 +1,8 @@
 // These tests run the real main on a simulated machine. The ones here are about the command as a
 // whole, and end_to_end/ has a file for each of its features.
 import server/scenarios { CommandResult, run_command, start_command, write_file }
-import ./end_to_end/answers { example_report, no_plane, refusal }
-import ./sample_files { class_file, four_squares, grid_file, layout_file, strip }
+import ./end_to_end/answers { example_report, no_plane, refusal, report_of }
+import ./sample_files { class_file, four_squares, grid_file, layout_file, square, strip }
 
 const example_roof: Str = embed "../example/roof.csv"
 const example_classes: Str = embed "../example/classes.csv"
@@ -65,6 +65,41 @@ test "a reader that goes away is reported as lost output" with scenarios {
   })
 }
 
+// Whole reports
+
+test "files are read as a CAD program and a spreadsheet export them" with scenarios {
+  grid = "\u{feff}Z, Corner ,note,X,Y\r\n1.35E+01,B2,ridge,1.2e3,1200\r\n,,,,\r\n0,A2,,0,1199.9999999999998\r\n6.1E-17,A1,,0,0\r\n0,B1,,1200,0"
+  classes = "\u{feff} Max_Edge ,unit,MAX_WARP,Class,unit\r\n\" 1500.000 \",mm,12.000,small,mm\r\n,mm,30.000,large,mm\r\n"
+  expect run(grid, classes, thickness: "10.76") == report_of(
+    1,
+    "1 panel of 10.76 mm glass: 1 flagged, 0 accepted",
+    """
+      Flagged
+      panel  class  edge    warp   limit   over  warp/t    yaw  pitch   roll     jig_w     jig_x     jig_y     jig_z
+      A1     small  1200  13.500  12.000  1.500    1.25  0.000  0.000  0.000  1.000000  0.000000  0.000000  0.000000
+
+      Accepted
+      none
+      """,
+  )
+}
+
+test "a wall whose first edge is vertical has no roll" with scenarios {
+  corners = ["A1,0,0,0", "B1,0,0,3000", "A2,-1000,0,0", "B2,-1000,16,3000"]
+  expect run(grid_file(corners)) == report_of(
+    0,
+    "1 panel of 8 mm glass: 0 flagged, 1 accepted",
+    """
+      Flagged
+      none
+
+      Accepted
+      panel  class  edge    warp   limit  warp/t     yaw    pitch   roll     jig_w     jig_x      jig_y     jig_z
+      A1     large  3000  16.000  30.000    2.00  90.000  -90.000  0.000  0.500000  0.500000  -0.500000  0.500000
+      """,
+  )
+}
+
 // The command line
 
 test "a bad command line is refused" with scenarios {
@@ -110,6 +145,38 @@ test "a mistake names its file, and gives no report" with scenarios {
   expect run(mistyped) == refusal("roof.csv: corner E1 is missing")
   expect run(mistyped, class_file(["small,1500,12"])) == refusal(
     "classes.csv: class small is the last, so leave its max_edge blank: every length needs a class"
+  )
+}
+
+test "a missing column is named with its file and its line" with scenarios {
+  expect run("corner,x,y\nA1,0,0\nB1,1000,0\nA2,0,1000\nB2,1000,1000\n")
+    == refusal("roof.csv: z: there's no column with this name, on line 2")
+  expect run(square, layout: "A1,triangle,B2\n")
+    == refusal("layout.csv: panel: there's no column with this name, on line 1")
+}
+
+test "a missing grid or class file comes first, then the classes, and then the grid"
+    with scenarios {
+  arguments = "{usual_arguments} --layout plan.csv"
+  expect run_line(arguments, []) == refusal("roof.csv: no such file or folder")
+  expect run_line(arguments, [("roof.csv", grid_file(["a1,0,0,0"]))])
+    == refusal("classes.csv: no such file or folder")
+
+  options = "--layout plan.csv"
+  expect run(grid_file(["a1,0,0,0"]), class_file([]), options: options)
+    == refusal("classes.csv: there are no size classes")
+  expect run(grid_file(["a1,0,0,0"]), options: options)
+    == refusal(`roof.csv: "a1" isn't a label such as A1 or AB12, on line 2`)
+  expect run(grid_file(["A1,0,0,0"]), options: options)
+    == refusal("roof.csv: a grid needs at least two columns and two rows of corners")
+}
+
+test "a rectangle that's too large comes after a missing layout, and before its lines"
+    with scenarios {
+  grid = square + "B10000002,0,0,0\n"
+  expect run(grid, options: "--layout plan.csv") == refusal("plan.csv: no such file or folder")
+  expect run(grid, layout: layout_file(["A1,round,"])) == refusal(
+    "roof.csv: the rectangle from A1 to B10000002 has over 10,000,000 places, so look for a mistyped label"
   )
 }
 

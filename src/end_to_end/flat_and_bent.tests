@@ -110,6 +110,28 @@ test "with --flat 0, a triangle is flat and a nanometre of warp is bent" with sc
     )
 }
 
+test "--flat goes with a layout, in columns past Z" with scenarios {
+  corners = [
+    "Z1,0,0,0", "AA1,1000,0,0", "AB1,2000,0,0", "Z2,0,1000,14", "AA2,1000,1000,0",
+    "AB2,2000,1000,10", "AC2,3200,1000,10",
+  ]
+  layout = layout_file(["A1:Y1,open,", "AB1,triangle,AC1"])
+  expect run(grid_file(corners), layout: layout, options: "--flat 20") == report_of(
+    1,
+    "3 panels of 8 mm glass: 1 flagged, 2 accepted (2 flat, 0 bent); 25 left open",
+    """
+      Flagged
+      panel  class  shape  edge    warp   limit   over  warp/t    yaw  pitch   roll     jig_w     jig_x     jig_y     jig_z
+      Z1     small  quad   1000  13.999  12.000  1.999    1.75  0.000  0.000  0.802  0.999976  0.006999  0.000000  0.000000
+
+      Accepted
+      panel  class   shape     fit   edge    warp   limit  warp/t    yaw  pitch   roll     jig_w     jig_x     jig_y     jig_z
+      AA1    small   quad      flat  1000  10.000  12.000    1.25  0.000  0.000  0.000  1.000000  0.000000  0.000000  0.000000
+      AB1    medium  triangle  flat  1562   0.000  20.000    0.00  0.000  0.000  0.573  0.999988  0.005000  0.000000  0.000000
+      """,
+  )
+}
+
 test "a sloping panel is flat by its distance from its plane, and not its height" with scenarios {
   corners = ["A1,0,0,0", "B1,1000,0,0", "A2,0,800,600", "B2,1000,800,602.5"]
   expect run(grid_file(corners), options: "--flat 2") == report_of(
