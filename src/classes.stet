@@ -1,5 +1,4 @@
 // Size classes, and the warp that each allows.
-import csv
 import ./geometry { Warp, WholeMillimetres }
 
 pub type Name = Text
@@ -11,7 +10,6 @@ fn is_comment(text: Str) -> Bool { text.cut('#') is (before, some(_)) and before
 // A class starts a millimetre above the one before it, and the first starts at 0. So there's no way
 // to write a gap or an overlap.
 pub data SizeClass { name: Name, max_edge: WholeMillimetres?, max_warp: Warp }
-pub SizeClass is csv.Csv { name as "class" }
 
 pub type Classes { pub readonly all: List<SizeClass> }
   claim is_ladder(@all)

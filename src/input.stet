@@ -2,17 +2,19 @@
 import csv
 import ./classes { Classes, Name, SizeClass }
 import ./coordinates
-import ./geometry { Coordinate, Point, Warp, WholeMillimetres }
+import ./geometry { Coordinate, Point, Warp }
 import ./labels { Label }
 import ./layouts { Layout, Rectangle, Shape }
 import ./sheets { Sheet }
+import ./whole_numbers { WholeNumber }
 
 data CornerRow { corner: Text, x: Text, y: Text, z: Text }
 CornerRow is csv.Csv
 
-// A size class whose `max_edge` is read separately.
-data ClassRow { class: Name, max_edge: Text, max_warp: Warp }
+data ClassRow { class: Name, max_edge: MaxEdge?, max_warp: Warp }
 ClassRow is csv.Csv
+
+type MaxEdge = WholeNumber where it.value >= 0, "must be at least 0"
 
 data LayoutRow { panel: Text, shape: Text, without: Text }
 LayoutRow is csv.Csv
@@ -103,27 +105,17 @@ pub fn read_corners(text: Str) -> Map<Label, Point> {
   points
 }
 
-// `decode` refuses every whole number with exactly three decimals, in case its point marks
-// thousands. That's wanted for 2.000, but not from 100 up.
-fn three_place_edge(cell: Str?) -> WholeMillimetres? {
-  digits = try cell?.strip_suffix(".000")
-  edge = try digits.to_int()
-  if edge >= 100 { edge } else { none }
-}
-
-fn read_class(sheet: Sheet) -> SizeClass {
-  max_edge = three_place_edge(sheet.cell("max_edge")) else return sheet.decode<SizeClass>()
-  row = sheet.decode<ClassRow>()
-  SizeClass { name: row.class, max_edge, max_warp: row.max_warp }
-}
-
 pub fn read_classes(text: Str) -> Classes {
   claim if succeeds {
     Sheet.next never failed and csv.LineReader.decode never failed
   }
 
-  var sheet = Sheet(text, csv.column_names<SizeClass>()), all = List<SizeClass>()
-  while sheet.next() { all.push(read_class(sheet)) }
+  var sheet = Sheet(text, csv.column_names<ClassRow>()), all = List<SizeClass>()
+  while sheet.next() {
+    row = sheet.decode<ClassRow>()
+    all.push(SizeClass { name: row.class, max_edge: row.max_edge?.value, max_warp: row.max_warp })
+  }
+
   Classes(all)
 }
 

@@ -123,12 +123,6 @@ pub fn Sheet.next(edit self) -> Bool {
 // The number of the current row's line.
 pub fn Sheet.line(self) -> Int { @reader.line }
 
-// The current row's cell under this heading, or none if there's no such column.
-pub fn Sheet.cell(self, column: Str) -> Str? {
-  at = try @reader.names.find_where(name => name.trim_chars(spaces) == column)
-  @reader.row[at].trim_chars(spaces)
-}
-
 pub fn Sheet.decode<T: csv.Csv + Owned>(self) -> T {
   @reader.decode<T>(csv.RecordOptions { trim_cells: true })
 }
