@@ -53,10 +53,10 @@ pub fn Sheet.new(text: Str, columns: [Text]) -> Sheet {
 
   var reader = csv.named_line_reader_with(options), rest = text.trim_prefix(byte_order_mark)
   while reader.names.is_empty() and not rest.is_empty() {
-    _ = add_line(edit reader, next_line(edit rest).lower_ascii())
+    _ = feed_line(edit reader, next_line(edit rest).lower_ascii())
   }
 
-  if columns.any(column => reader.names.count(name => name.trim() == column) > 1) {
+  if columns.any(column => count_headings(reader, column) > 1) {
     fail csv.ParseError { line: reader.line, kind: :duplicate_column }
   }
 
@@ -66,10 +66,15 @@ pub fn Sheet.new(text: Str, columns: [Text]) -> Sheet {
 // `decode` notices a missing column too, but only in a file that has a row.
 pub fn Sheet.require_headings(self, columns: [Text]) {
   for column in columns {
-    if not @reader.names.any(name => name.trim() == column) {
+    if count_headings(@reader, column) == 0 {
       fail MissingHeading { column, line: max(@line(), 1) }
     }
   }
+}
+
+// How many headings name this column. They were put in lower case as they were read.
+fn count_headings(reader: csv.LineReader, column: Str) -> Int {
+  reader.names.count(name => name.trim() == column)
 }
 
 // Removes the first line from the text, and returns it with its ending.
@@ -88,8 +93,8 @@ fn is_blank_cell(cell: Str) -> Bool {
   inside.strip_suffix(`"`) is some(text) and text.trim_chars(spaces).is_empty()
 }
 
-// Returns whether the line completed a row.
-fn add_line(edit reader: csv.LineReader, line: Str) -> Bool {
+// Gives the reader one line, which has to stand by itself. Returns whether it was a row.
+fn feed_line(edit reader: csv.LineReader, line: Str) -> Bool {
   // The reader skips an empty line, but still counts it.
   given = if is_blank_row(line) { "\n" } else { line }
   outcome = reader.add_line(given)
@@ -110,11 +115,11 @@ pub fn Sheet.next(edit self) -> Bool {
 
   // A row with a mistake is never skipped.
   claim if succeeds {
-    csv.LineReader.add_line never returned :invalid(_) and add_line never failed
+    csv.LineReader.add_line never returned :invalid(_) and feed_line never failed
   }
 
   while not @rest.is_empty() {
-    if add_line(edit @reader, next_line(edit @rest)) { return true }
+    if feed_line(edit @reader, next_line(edit @rest)) { return true }
   }
 
   false
