@@ -16,33 +16,54 @@ const legend = """
   The jig rotation is a unit quaternion.
   """
 
-table Column | heading: Str | align: Align {
-  panel      | "panel"      | :left
-  class      | "class"      | :left
-  shape      | "shape"      | :left
-  fit        | "fit"        | :left
-  edge       | "edge"       | :right
-  warp       | "warp"       | :right
-  limit      | "limit"      | :right
-  over       | "over"       | :right
-  warp_ratio | "warp/t"     | :right
-  yaw        | "yaw"        | :right
-  pitch      | "pitch"      | :right
-  roll       | "roll"       | :right
-  jig_w      | "jig_w"      | :right
-  jig_x      | "jig_x"      | :right
-  jig_y      | "jig_y"      | :right
-  jig_z      | "jig_z"      | :right
+// A column holds what its cells need besides the panel. So there's no `fit` column without --flat.
+type Column =
+  | panel
+  | class
+  | shape
+  | fit(max_flat: Warp)
+  | edge
+  | warp
+  | limit
+  | over
+  | warp_ratio(Thickness)
+  | yaw
+  | pitch
+  | roll
+  | jig_w
+  | jig_x
+  | jig_y
+  | jig_z
+
+table Column.heading(self) -> Str {
+  :panel         => "panel"
+  :class         => "class"
+  :shape         => "shape"
+  :fit(_)        => "fit"
+  :edge          => "edge"
+  :warp          => "warp"
+  :limit         => "limit"
+  :over          => "over"
+  :warp_ratio(_) => "warp/t"
+  :yaw           => "yaw"
+  :pitch         => "pitch"
+  :roll          => "roll"
+  :jig_w         => "jig_w"
+  :jig_x         => "jig_x"
+  :jig_y         => "jig_y"
+  :jig_z         => "jig_z"
+}
+
+// Words go to the left, and numbers to the right.
+fn Column.align(self) -> Align {
+  if self is :panel | :class | :shape | :fit(_) { :left } else { :right }
 }
 
 // Rounding first keeps a tiny negative number from printing as -0.000.
 fn fixed(number: F64, places: Int) -> Text { number.round_to(places).to_fixed(places) }
 
-fn cell(column: Column, panel: Panel, thickness: Thickness, max_flat: Warp?) -> Text {
-  proved require max_flat is not none or column != :fit
-  claim says(result, column.heading, panel, max_flat) by {
-    labels.printed_label_parses(panel.label)
-  }
+fn cell(column: Column, panel: Panel) -> Text {
+  claim says(result, column, panel) by { labels.printed_label_parses(panel.label) }
 
   angles = panel.rotation.angles
   jig = panel.rotation.jig
@@ -50,12 +71,12 @@ fn cell(column: Column, panel: Panel, thickness: Thickness, max_flat: Warp?) -> 
     :panel => panel.label.text()
     :class => panel.class.name
     :shape => panel.shape.text()
-    :fit => panel.fit_within(max_flat else panic("this column needs --flat")).name
+    :fit(max_flat) => panel.fit_within(max_flat).name
     :edge => "{panel.longest_edge}"
     :warp => panel.warp.text()
     :limit => panel.class.max_warp.text()
     :over => panel.excess().text()
-    :warp_ratio => fixed(F64(panel.warp) / F64(thickness), 2)
+    :warp_ratio(thickness) => fixed(F64(panel.warp) / F64(thickness), 2)
     :yaw => fixed(angles.yaw, 3)
     :pitch => fixed(angles.pitch, 3)
     :roll => fixed(angles.roll, 3)
@@ -66,42 +87,15 @@ fn cell(column: Column, panel: Panel, thickness: Thickness, max_flat: Warp?) -> 
   }
 }
 
-fn columns_for(has_layout: Bool, has_fit: Bool) -> List<Column> {
-  claim result.first() == :panel
-  claim every column: Column {
-    result.has(column) == match column {
-      :shape => has_layout
-      :fit => has_fit
-      else => true
-    }
-  }
-
-  Column.all.filter(column => (has_layout or column != :shape) and (has_fit or column != :fit))
-}
-
-fn flagged_columns(has_layout: Bool) -> List<Column> {
-  claim result.first() == :panel
-  claim not result.has(:fit)
-
-  columns_for(has_layout, has_fit: false)
-}
-
-fn accepted_columns(has_layout: Bool, max_flat: Warp?) -> List<Column> {
-  claim result.first() == :panel
-  claim result.has(:fit) == (max_flat is not none)
-
-  columns_for(has_layout, has_fit: max_flat is not none).filter(column => column != :over)
-}
-
-// Whether a cell says what a reader would expect under this heading.
-spec fn says(text: Str, heading: Str, panel: Panel, max_flat: Warp?) -> Bool {
+// Whether a cell says what a reader would expect under the column's heading.
+spec fn says(text: Str, column: Column, panel: Panel) -> Bool {
   angles = panel.rotation.angles
   jig = panel.rotation.jig
-  match heading {
+  match column.heading() {
     "panel" => labels.parse(text) == panel.label
     "class" => text == panel.class.name
     "shape" => text == panel.shape.text()
-    "fit" => max_flat is some(most) and text == if panel.warp <= most { "flat" } else { "bent" }
+    "fit" => column is :fit(most) and text == if panel.warp <= most { "flat" } else { "bent" }
     "edge" => text.to_int() == panel.longest_edge
     "warp" => Millimetres.read(text) == panel.warp
     "limit" => Millimetres.read(text) == panel.class.max_warp
@@ -113,52 +107,76 @@ spec fn says(text: Str, heading: Str, panel: Panel, max_flat: Warp?) -> Bool {
     "jig_x" => text == fixed(jig.x, 6)
     "jig_y" => text == fixed(jig.y, 6)
     "jig_z" => text == fixed(jig.z, 6)
-    else => heading == "warp/t"
+    else => column.heading() == "warp/t"
   }
 }
 
-fn panel_row(panel: Panel, columns: [Column], thickness: Thickness, max_flat: Warp?) -> List<Text> {
-  proved require max_flat is not none or not columns.has(:fit)
-  claim is_row_of(result, columns, panel, max_flat)
+fn panel_row(panel: Panel, columns: [Column]) -> List<Text> {
+  claim is_row_of(result, columns, panel)
 
-  columns.map(column => cell(column, panel, thickness, max_flat))
+  columns.map(column => cell(column, panel))
 }
 
-spec fn is_row_of(row: [Text], columns: [Column], panel: Panel, max_flat: Warp?) -> Bool {
-  row.size == columns.size
-    and every at, column in columns { says(row[at], column.heading, panel, max_flat) }
+spec fn is_row_of(row: [Text], columns: [Column], panel: Panel) -> Bool {
+  row.size == columns.size and every at, column in columns { says(row[at], column, panel) }
 }
+
+// One of the report's two lists.
+data Table { panels: [Panel], columns: List<Column> }
 
 // Returns the headings, and then one row for each panel.
-fn table_rows(
-  panels: [Panel],
-  columns: [Column],
-  thickness: Thickness,
-  max_flat: Warp?,
-) -> List<List<Text>> {
-  proved require max_flat is not none or not columns.has(:fit)
-  claim result.size == panels.size + 1
-  claim result[0] == columns.map(column => Text(column.heading))
-  claim every at, panel in panels { is_row_of(result[at + 1], columns, panel, max_flat) }
+fn Table.rows(self) -> List<List<Text>> {
+  claim result.size == @panels.size + 1
+  claim result[0] == @columns.map(column => Text(column.heading()))
+  claim every at, panel in @panels { is_row_of(result[at + 1], @columns, panel) }
 
-  var rows: List<List<Text>> = [columns.map(column => Text(column.heading))]
-  for panel in panels { rows.push(panel_row(panel, columns, thickness, max_flat)) }
+  var rows: List<List<Text>> = [@columns.map(column => Text(column.heading()))]
+  for panel in @panels { rows.push(panel_row(panel, @columns)) }
   rows
 }
 
-fn panel_table(panels: [Panel], columns: [Column], thickness: Thickness, max_flat: Warp?) -> Text {
-  proved require max_flat is not none or not columns.has(:fit)
-  claim panels.is_empty()
-    or result == unicode.format_table(
-      table_rows(panels, columns, thickness, max_flat),
-      columns.map(column => column.align),
-    )
+fn Table.lined_up(self) -> Text {
+  claim @panels.is_empty()
+    or result == unicode.format_table(@rows(), @columns.map(column => column.align()))
 
-  if panels.is_empty() { return "none\n" }
-  unicode.format_table(
-    table_rows(panels, columns, thickness, max_flat),
-    columns.map(column => column.align),
-  )
+  if @panels.is_empty() { return "none\n" }
+  unicode.format_table(@rows(), @columns.map(column => column.align()))
+}
+
+fn columns_for(has_layout: Bool, thickness: Thickness, max_flat: Warp?) -> List<Column> {
+  claim result.first() == :panel
+  claim every column: Column {
+    result.has(column) == match column {
+      :shape => has_layout
+      :fit(most) => max_flat == most
+      :warp_ratio(divisor) => divisor == thickness
+      else => true
+    }
+  }
+
+  var columns: List<Column> = [:panel, :class]
+  if has_layout { columns.push(:shape) }
+  if max_flat is some(most) { columns.push(:fit(most)) }
+  columns.extend([:edge, :warp, :limit, :over, :warp_ratio(thickness)])
+  columns.extend([:yaw, :pitch, :roll, :jig_w, :jig_x, :jig_y, :jig_z])
+  columns
+}
+
+fn flagged_table(schedule: Schedule, thickness: Thickness) -> Table {
+  claim identical(result.panels, schedule.flagged)
+  claim result.columns.first() == :panel
+  claim every most: Warp { not result.columns.has(:fit(most)) }
+
+  Table { panels: schedule.flagged, columns: columns_for(schedule.has_layout(), thickness, none) }
+}
+
+fn accepted_table(schedule: Schedule, thickness: Thickness, max_flat: Warp?) -> Table {
+  claim identical(result.panels, schedule.accepted)
+  claim result.columns.first() == :panel
+  claim every most: Warp { result.columns.has(:fit(most)) == (max_flat == most) }
+
+  columns = columns_for(schedule.has_layout(), thickness, max_flat)
+  Table { panels: schedule.accepted, columns: columns.filter(column => column != :over) }
 }
 
 fn count_with(fit: Fit, panels: [Panel], max_flat: Warp) -> Int {
@@ -185,24 +203,13 @@ pub fn render(schedule: Schedule, thickness: Thickness, max_flat: Warp?) -> Text
   claim result
     == summary(schedule, thickness, max_flat)
       + "\nFlagged\n"
-      + panel_table(schedule.flagged, flagged_columns(schedule.has_layout()), thickness, none)
+      + flagged_table(schedule, thickness).lined_up()
       + "\nAccepted\n"
-      + panel_table(
-        schedule.accepted,
-        accepted_columns(schedule.has_layout(), max_flat),
-        thickness,
-        max_flat,
-      )
+      + accepted_table(schedule, thickness, max_flat).lined_up()
 
   [
     summary(schedule, thickness, max_flat),
-    "Flagged\n"
-      + panel_table(schedule.flagged, flagged_columns(schedule.has_layout()), thickness, none),
-    "Accepted\n" + panel_table(
-      schedule.accepted,
-      accepted_columns(schedule.has_layout(), max_flat),
-      thickness,
-      max_flat,
-    ),
+    "Flagged\n" + flagged_table(schedule, thickness).lined_up(),
+    "Accepted\n" + accepted_table(schedule, thickness, max_flat).lined_up(),
   ].join("\n")
 }

@@ -55,11 +55,7 @@ test "zero has no sign" { expect fixed(each(-0.0, -0.0004, 0.0), 3) == "0.000" }
 
 test "a line break in a class's name can't add a row" {
   class = SizeClass { name: "small\nB7  small", max_edge: none, max_warp: 10 }
-  lines = panel_table(
-    [Panel { ..sample_panel("A1", 4), class }],
-    accepted_columns(false, none),
-    8,
-    none,
-  ).lines()
+  schedule = Schedule { accepted: [Panel { ..sample_panel("A1", 4), class }], flagged: [] }
+  lines = accepted_table(schedule, 8, none).lined_up().lines()
   expect lines.map(line => line.cut(' ').0) == ["panel", "A1"]
 }

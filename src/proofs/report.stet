@@ -1,9 +1,16 @@
 part of report
 
 // How many rows below the headings begin with a cell that reads as this label.
-spec fn times_named(rows: [List<Text>], label: Label) -> Int {
-  rows.count(row => row.size > 0 and labels.parse(row[0]) == label)
+spec fn Table.times_named(self, label: Label) -> Int {
+  @rows()[1..].count(row => row.size > 0 and labels.parse(row[0]) == label)
 }
+
+// How many rows below the headings have this word in the column at this position.
+spec fn Table.times_said(self, at: Int, word: Str) -> Int {
+  @rows()[1..].count(row => 0 <= at < row.size and row[at] == word)
+}
+
+spec fn Table.has_fit_at(self, at: Int) -> Bool { @columns.get(at) is some(:fit(_)) }
 
 // Each panel of the grid has exactly one row in the report's two tables, and no other label has
 // any.
@@ -15,51 +22,20 @@ pub proof fn each_panel_has_one_row(
   label: Label,
 ) {
   claim if fitting.fit(grid, size_classes) returns schedule {
-    times_named(
-      table_rows(schedule.flagged, flagged_columns(schedule.has_layout()), thickness, none)[1..],
-      label,
-    )
-        + times_named(
-          table_rows(
-            schedule.accepted,
-            accepted_columns(schedule.has_layout(), max_flat),
-            thickness,
-            max_flat,
-          )[1..],
-          label,
-        )
+    flagged_table(schedule, thickness).times_named(label)
+        + accepted_table(schedule, thickness, max_flat).times_named(label)
       == if grid.has_panel(label) { 1 } else { 0 }
   }
 
   if fitting.fit(grid, size_classes) returns schedule {
-    rows_name_their_panels(
-      schedule.flagged,
-      flagged_columns(schedule.has_layout()),
-      thickness,
-      none,
-      label,
-    )
-    rows_name_their_panels(
-      schedule.accepted,
-      accepted_columns(schedule.has_layout(), max_flat),
-      thickness,
-      max_flat,
-      label,
-    )
+    rows_name_their_panels(flagged_table(schedule, thickness), label)
+    rows_name_their_panels(accepted_table(schedule, thickness, max_flat), label)
   }
 }
 
-proof fn rows_name_their_panels(
-  panels: [Panel],
-  columns: [Column],
-  thickness: Thickness,
-  max_flat: Warp?,
-  label: Label,
-) {
-  require columns.first() == :panel
-  require max_flat is not none or not columns.has(:fit)
-  claim times_named(table_rows(panels, columns, thickness, max_flat)[1..], label)
-    == panels.count(panel => panel.label == label)
+proof fn rows_name_their_panels(list: Table, label: Label) {
+  require list.columns.first() == :panel
+  claim list.times_named(label) == list.panels.count(panel => panel.label == label)
 }
 
 // The harm to rule out, as the installer reads it: a row says `flat` only if the panel that it
@@ -69,14 +45,15 @@ pub proof fn rows_tell_the_true_fit(
   size_classes: Classes,
   thickness: Thickness,
   max_flat: Warp,
-  columns: [Column],
   at: Int,
 ) {
-  require columns.first() == :panel, columns.get(at) == :fit
   claim if fitting.fit(grid, size_classes) returns schedule {
-    every row in table_rows(schedule.accepted, columns, thickness, max_flat)[1..] {
-      labels.parse(row[0]) is some(label)
-        and row[at] == if fitting.lies_flat(label, grid, max_flat) { "flat" } else { "bent" }
+    accepted = accepted_table(schedule, thickness, max_flat)
+    if accepted.has_fit_at(at) {
+      every row in accepted.rows()[1..] {
+        labels.parse(row[0]) is some(label)
+          and row[at] == if fitting.lies_flat(label, grid, max_flat) { "flat" } else { "bent" }
+      }
     }
   }
 
@@ -85,37 +62,30 @@ pub proof fn rows_tell_the_true_fit(
 
 // The summary's two counts are those of the rows that say so, and they leave no panel out.
 pub proof fn counts_match_the_rows(
-  accepted: [Panel],
+  schedule: Schedule,
   thickness: Thickness,
   max_flat: Warp,
-  columns: [Column],
   at: Int,
 ) {
-  require columns.get(at) == :fit
-  claim if table_rows(accepted, columns, thickness, max_flat) returns rows {
-    count_with(:flat, accepted, max_flat) == times_said(rows[1..], at, "flat")
-      and count_with(:bent, accepted, max_flat) == times_said(rows[1..], at, "bent")
+  spec accepted = accepted_table(schedule, thickness, max_flat)
+  spec flat = count_with(:flat, schedule.accepted, max_flat)
+  spec bent = count_with(:bent, schedule.accepted, max_flat)
+  claim if accepted.has_fit_at(at) {
+    flat == accepted.times_said(at, "flat") and bent == accepted.times_said(at, "bent")
   }
 
-  claim count_with(:flat, accepted, max_flat) + count_with(:bent, accepted, max_flat)
-    == accepted.size
+  claim flat + bent == schedule.accepted.size
 }
 
-// How many rows have this word in the column at this position.
-spec fn times_said(rows: [List<Text>], at: Int, word: Str) -> Int {
-  rows.count(row => 0 <= at < row.size and row[at] == word)
-}
-
-// Another harm: that --flat adds or drops another column, or changes a cell that isn't its own.
+// Another harm: that --flat adds or drops another column. It can't change another column's cells,
+// since `cell` is given nothing but the column and the panel.
 pub proof fn flat_only_adds_its_column(
-  has_layout: Bool,
-  column: Column,
-  panel: Panel,
+  schedule: Schedule,
   thickness: Thickness,
   max_flat: Warp,
+  column: Column,
 ) {
-  require column != :fit
-  claim accepted_columns(has_layout, max_flat).has(column)
-    == accepted_columns(has_layout, none).has(column)
-  claim cell(column, panel, thickness, max_flat) == cell(column, panel, thickness, none)
+  require column is not :fit(_)
+  claim accepted_table(schedule, thickness, max_flat).columns.has(column)
+    == accepted_table(schedule, thickness, none).columns.has(column)
 }
