@@ -3,8 +3,8 @@ part proofs/fitting
 
 import ./classes { Classes, SizeClass }
 import ./geometry {
-  Warp, WholeMillimetres, is_longest_edge, is_longest_side, is_not_convex, is_warp, lacks_plane,
-  spans_no_plane, warp_exceeds,
+  Warp, WholeMillimetres, is_longest_edge, is_longest_side, is_not_convex, is_warp,
+  quad_lacks_plane, triangle_lacks_plane, warp_exceeds,
 }
 import ./grids { Grid }
 import ./labels { Label, comes_before }
@@ -55,7 +55,7 @@ pub fn Panel.fit_within(self, max_flat: Warp) -> Fit {
 spec fn is_classed(panel: Panel, grid: Grid, size_classes: Classes) -> Bool {
   grid.has_panel(panel.label)
     and (match grid.outline_of(panel.label) {
-      :quad(corners) => is_longest_edge(corners, panel.longest_edge)
+      :quad(quad) => is_longest_edge(quad, panel.longest_edge)
       :triangle(triangle) => is_longest_side(triangle, panel.longest_edge)
     })
     and any position, class in size_classes.all {
@@ -67,8 +67,8 @@ spec fn is_classed(panel: Panel, grid: Grid, size_classes: Classes) -> Bool {
 // is never over its limit.
 spec fn is_over_limit(panel: Panel, grid: Grid) -> Bool {
   grid.has_panel(panel.label)
-    and grid.outline_of(panel.label) is :quad(corners)
-    and warp_exceeds(corners, panel.class.max_warp.units)
+    and grid.outline_of(panel.label) is :quad(quad)
+    and warp_exceeds(quad, panel.class.max_warp.units)
 }
 
 // Whether the panel holds its own shape, and the warp and the rotation of its own corners.
@@ -76,9 +76,9 @@ spec fn is_measured(panel: Panel, grid: Grid) -> Bool {
   grid.has_panel(panel.label)
     and panel.shape == grid.shape_at(panel.label)
     and match grid.outline_of(panel.label) {
-      :quad(corners) => corners.has_normal()
-        and is_warp(corners, panel.warp.units)
-        and identical(panel.rotation, rotations.of_panel(corners))
+      :quad(quad) => quad.has_normal()
+        and is_warp(quad, panel.warp.units)
+        and identical(panel.rotation, rotations.of_quad(quad))
       :triangle(triangle) => triangle.has_normal()
         and panel.warp == 0
         and identical(panel.rotation, rotations.of_triangle(triangle))
@@ -89,24 +89,24 @@ spec fn is_measured(panel: Panel, grid: Grid) -> Bool {
 spec fn has_true_excess(panel: Panel, grid: Grid) -> Bool {
   grid.has_panel(panel.label)
     and panel.excess() > 0
-    and grid.outline_of(panel.label) is :quad(corners)
-    and is_warp(corners, panel.class.max_warp.units + panel.excess().units)
+    and grid.outline_of(panel.label) is :quad(quad)
+    and is_warp(quad, panel.class.max_warp.units + panel.excess().units)
 }
 
 // Whether the panel is in the grid, and breaks none of the rules for its shape.
 spec fn is_pane(label: Label, grid: Grid) -> Bool {
   grid.has_panel(label) and match grid.outline_of(label) {
-    :quad(corners) => not lacks_plane(corners) and not is_not_convex(corners)
-    :triangle(triangle) => not spans_no_plane(triangle)
+    :quad(quad) => not quad_lacks_plane(quad) and not is_not_convex(quad)
+    :triangle(triangle) => not triangle_lacks_plane(triangle)
   }
 }
 
 // Whether the panel breaks the rule that it's refused for. Having no plane comes first.
 spec fn is_true_fault(refusal: BadShape, grid: Grid) -> Bool {
   grid.has_panel(refusal.panel) and match (grid.outline_of(refusal.panel), refusal.fault) {
-    (:quad(corners), :no_plane) => lacks_plane(corners)
-    (:quad(corners), :not_convex) => is_not_convex(corners) and not lacks_plane(corners)
-    (:triangle(triangle), :no_plane) => spans_no_plane(triangle)
+    (:quad(quad), :no_plane) => quad_lacks_plane(quad)
+    (:quad(quad), :not_convex) => is_not_convex(quad) and not quad_lacks_plane(quad)
+    (:triangle(triangle), :no_plane) => triangle_lacks_plane(triangle)
     (:triangle(_), :not_convex) => false
   }
 }
@@ -124,10 +124,10 @@ fn measure(label: Label, grid: Grid, size_classes: Classes) -> Panel {
   (longest_edge, warp, rotation): (WholeMillimetres, Warp, Rotation) = match grid.outline_of(
     label
   ) {
-    :quad(corners) => {
-      if not corners.has_plane() { fail BadShape { panel: label, fault: :no_plane } }
-      if not corners.is_convex() { fail BadShape { panel: label, fault: :not_convex } }
-      (corners.longest_edge(), corners.warp(), rotations.of_panel(corners))
+    :quad(quad) => {
+      if not quad.has_plane() { fail BadShape { panel: label, fault: :no_plane } }
+      if not quad.is_convex() { fail BadShape { panel: label, fault: :not_convex } }
+      (quad.longest_edge(), quad.warp(), rotations.of_quad(quad))
     }
     :triangle(triangle) => {
       if not triangle.has_plane() { fail BadShape { panel: label, fault: :no_plane } }

@@ -22,8 +22,8 @@ const tolerance_squared = (shape_tolerance * nanometres_per_millimetre).pow(2)
 
 pub data Point { x: Coordinate, y: Coordinate, z: Coordinate }
 
-// The corners of a panel. For panel A1, they're A1, B1, A2 and B2.
-pub data Corners { origin: Point, next_column: Point, next_row: Point, fourth: Point }
+// The corners of a four-sided panel. For panel A1, they're A1, B1, A2 and B2.
+pub data Quad { origin: Point, next_column: Point, next_row: Point, fourth: Point }
 
 // Three corners of a place. The base runs along one of its rows, from `start` to `end` in the next
 // column, and the apex is in the other row.
@@ -31,10 +31,10 @@ pub data Triangle { start: Point, end: Point, apex: Point, apex_row: Row }
 
 pub type Row = first | second
 
-pub type Outline = quad(Corners) | triangle(Triangle)
+pub type Outline = quad(Quad) | triangle(Triangle)
 
 // The corners that set the panel's plane and its axes.
-pub fn Corners.first_three(self) -> Triangle {
+pub fn Quad.first_three(self) -> Triangle {
   Triangle { start: @origin, end: @next_column, apex: @next_row, apex_row: :second }
 }
 
@@ -67,15 +67,15 @@ spec fn rounds_to(length_squared: Int, millimetres: Int) -> Bool {
   low * low <= length_squared < high * high
 }
 
-pub spec fn is_longest_edge(corners: Corners, length: Int) -> Bool {
+pub spec fn is_longest_edge(quad: Quad, length: Int) -> Bool {
   longest_squared = max(
     max(
-      distance_squared(corners.origin, corners.next_column),
-      distance_squared(corners.origin, corners.next_row),
+      distance_squared(quad.origin, quad.next_column),
+      distance_squared(quad.origin, quad.next_row),
     ),
     max(
-      distance_squared(corners.next_column, corners.fourth),
-      distance_squared(corners.next_row, corners.fourth),
+      distance_squared(quad.next_column, quad.fourth),
+      distance_squared(quad.next_row, quad.fourth),
     ),
   )
   rounds_to(longest_squared, length)
@@ -122,7 +122,7 @@ fn nearest_millimetre(square_nanometres: i128) -> WholeMillimetres {
   (square_root(square_nanometres) + nanometres_per_millimetre / 2) / nanometres_per_millimetre
 }
 
-pub fn Corners.longest_edge(self) -> WholeMillimetres {
+pub fn Quad.longest_edge(self) -> WholeMillimetres {
   claim never panics
   claim is_longest_edge(self, result)
 
@@ -153,23 +153,23 @@ pub fn Triangle.longest_side(self) -> WholeMillimetres {
   nearest_millimetre(@longest_side_squared())
 }
 
-spec fn normal_of(corners: Corners) -> Vector {
-  cross(between(corners.origin, corners.next_column), between(corners.origin, corners.next_row))
+spec fn normal_of(quad: Quad) -> Vector {
+  cross(between(quad.origin, quad.next_column), between(quad.origin, quad.next_row))
 }
 
 // Whether the fourth corner is further than this from the plane of the other three. The distance is
 // |diagonal · normal| / |normal|, and squaring both sides leaves only whole numbers.
-pub spec fn warp_exceeds(corners: Corners, micrometres: Int) -> Bool {
-  normal = normal_of(corners)
-  volume = dot(between(corners.origin, corners.fourth), normal)
+pub spec fn warp_exceeds(quad: Quad, micrometres: Int) -> Bool {
+  normal = normal_of(quad)
+  volume = dot(between(quad.origin, quad.fourth), normal)
   volume * volume > micrometres * micrometres * (dot(normal, normal) * 1_000_000)
 }
 
 // Whether this is the warp, rounded up: the fewest micrometres that the true warp doesn't exceed.
-pub spec fn is_warp(corners: Corners, micrometres: Int) -> Bool {
+pub spec fn is_warp(quad: Quad, micrometres: Int) -> Bool {
   micrometres >= 0
-    and not warp_exceeds(corners, micrometres)
-    and (micrometres == 0 or warp_exceeds(corners, micrometres - 1))
+    and not warp_exceeds(quad, micrometres)
+    and (micrometres == 0 or warp_exceeds(quad, micrometres - 1))
 }
 
 // Whether the point is less than 10 mm from the line through `start` and `end`. The distance is
@@ -179,7 +179,7 @@ spec fn is_near_line(point: Point, start: Point, end: Point) -> Bool {
   dot(area, area) < 10_000_000 * 10_000_000 * distance_squared(start, end)
 }
 
-pub spec fn spans_no_plane(triangle: Triangle) -> Bool {
+pub spec fn triangle_lacks_plane(triangle: Triangle) -> Bool {
   (a, b, c) = (triangle.start, triangle.end, triangle.apex)
   a == b
     or a == c
@@ -189,11 +189,11 @@ pub spec fn spans_no_plane(triangle: Triangle) -> Bool {
     or is_near_line(c, a, b)
 }
 
-pub spec fn lacks_plane(corners: Corners) -> Bool {
-  spans_no_plane(Triangle {
-    start: corners.origin,
-    end: corners.next_column,
-    apex: corners.next_row,
+pub spec fn quad_lacks_plane(quad: Quad) -> Bool {
+  triangle_lacks_plane(Triangle {
+    start: quad.origin,
+    end: quad.next_column,
+    apex: quad.next_row,
     apex_row: :second,
   })
 }
@@ -211,8 +211,8 @@ spec fn is_past_line(point: Point, start: Point, end: Point, side: Side, third: 
     and reach * reach > 10_000_000 * 10_000_000 * dot(across, across)
 }
 
-pub spec fn is_not_convex(corners: Corners) -> Bool {
-  (a1, b1, a2, b2) = (corners.origin, corners.next_column, corners.next_row, corners.fourth)
+pub spec fn is_not_convex(quad: Quad) -> Bool {
+  (a1, b1, a2, b2) = (quad.origin, quad.next_column, quad.next_row, quad.fourth)
   is_past_line(b2, b1, a2, :same, a1)
     or is_past_line(b2, a1, b1, :opposite, a2)
     or is_past_line(b2, a1, a2, :opposite, b1)
@@ -237,7 +237,7 @@ fn Triangle.normal(self) -> Normal {
   @start.offset_to(@end).cross(@start.offset_to(@apex))
 }
 
-fn Corners.normal(self) -> Normal {
+fn Quad.normal(self) -> Normal {
   claim result.x == normal_of(self).x, result.y == normal_of(self).y, result.z == normal_of(self).z
 
   @first_three().normal()
@@ -262,7 +262,7 @@ fn wide_product(a: i128, b: i128) -> Integer { Integer.from_i128(a).mul(Integer.
 pub fn Triangle.has_normal(self) -> Bool { @normal() != Normal { x: 0, y: 0, z: 0 } }
 
 // False if the three corners that set the plane are on one line.
-pub fn Corners.has_normal(self) -> Bool {
+pub fn Quad.has_normal(self) -> Bool {
   claim result == (dot(normal_of(self), normal_of(self)) > 0)
 
   @first_three().has_normal()
@@ -270,7 +270,7 @@ pub fn Corners.has_normal(self) -> Bool {
 
 // False if the corners are so nearly on one line that their plane means nothing.
 pub fn Triangle.has_plane(self) -> Bool {
-  claim result == not spans_no_plane(self)
+  claim result == not triangle_lacks_plane(self)
   claim if result { @has_normal() }
 
   proof longest_side_decides(self)
@@ -283,8 +283,8 @@ pub fn Triangle.has_plane(self) -> Bool {
   @has_normal() and area_squared.compare(wide_product(side_squared, tolerance_squared)) >= 0
 }
 
-pub fn Corners.has_plane(self) -> Bool {
-  claim result == not lacks_plane(self)
+pub fn Quad.has_plane(self) -> Bool {
+  claim result == not quad_lacks_plane(self)
   claim if result { @has_normal() }
 
   @first_three().has_plane()
@@ -311,7 +311,7 @@ fn Point.is_right_of(self, start: Point, end: Point, normal: Normal) -> Bool {
 }
 
 // False if the outline is dented or crosses itself, as it does when two labels are swapped.
-pub fn Corners.is_convex(self) -> Bool {
+pub fn Quad.is_convex(self) -> Bool {
   claim result == not is_not_convex(self)
 
   proof wrong_sides_are_on_the_right(self)
@@ -357,7 +357,7 @@ fn root_of_ratio_rounded_up(dividend: Integer, divisor: Integer) -> Int {
 
 // Returns how far the fourth corner is from the plane of the other three. It's rounded up, and so
 // it's over a limit exactly when the true distance is.
-pub fn Corners.warp(self) -> Warp {
+pub fn Quad.warp(self) -> Warp {
   require @has_normal()
   claim is_warp(self, result.units)
   claim every limit: Warp { (result > limit) == warp_exceeds(self, limit.units) }

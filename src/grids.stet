@@ -1,5 +1,5 @@
 // The grid of corner points. A panel has the label of its corner with the lowest column and row.
-import ./geometry { Corners, Outline, Point, Triangle }
+import ./geometry { Quad, Outline, Point, Triangle }
 import ./labels { Label, Ordinal, comes_before }
 import ./layouts { Corner, Layout, Rectangle, Shape }
 
@@ -147,7 +147,7 @@ pub fn Grid.has_panel(self, panel: Label) -> Bool {
   @rectangle.has(panel) and @shape_at(panel) is not :open
 }
 
-pub fn Grid.corners_of(self, panel: Label) -> Corners {
+pub fn Grid.quad_of(self, panel: Label) -> Quad {
   require @has_panel(panel), @shape_at(panel) is :quad
 
   // These are the points that the engineer gave, so for panel A1 they're A1, B1, A2 and B2.
@@ -162,7 +162,7 @@ pub fn Grid.corners_of(self, panel: Label) -> Corners {
   }
 
   Label { column, row } = panel
-  Corners {
+  Quad {
     origin: @point_at(column, row),
     next_column: @point_at(column + 1, row),
     next_row: @point_at(column, row + 1),
@@ -210,7 +210,7 @@ pub fn Grid.outline_of(self, panel: Label) -> Outline {
   require @has_panel(panel)
 
   match @shape_at(panel) {
-    :quad => :quad(@corners_of(panel))
+    :quad => :quad(@quad_of(panel))
     :triangle(without) => :triangle(@triangle_of(panel, without))
     :open => panic("an open place isn't a panel")
   }
@@ -223,13 +223,13 @@ fn Grid.point_at(self, column: Ordinal, row: Ordinal) -> Point {
   @points.get(Label { column, row }) else panic("every pane has its corners")
 }
 
-// A check on `corners_of`: the glass has no gaps, because neighbours share both ends of an edge.
+// A check on `quad_of`: the glass has no gaps, because neighbours share both ends of an edge.
 pub proof fn neighbours_share_an_edge(grid: Grid, panel: Label, neighbour: Label) {
   require grid.has_panel(panel), grid.has_panel(neighbour)
   require grid.shape_at(panel) is :quad, grid.shape_at(neighbour) is :quad
 
-  spec near = grid.corners_of(panel)
-  spec far = grid.corners_of(neighbour)
+  spec near = grid.quad_of(panel)
+  spec far = grid.quad_of(neighbour)
   claim if neighbour.column == panel.column + 1 and neighbour.row == panel.row {
     far.origin == near.next_column and far.next_row == near.fourth
   }

@@ -2,7 +2,7 @@ import ./samples { label, layout_for, level_points, point }
 
 test "a panel lies between its own corner and the next column and row" {
   grid = Grid(level_points(4, 3))
-  expect grid.corners_of(label("C2")) == Corners {
+  expect grid.quad_of(label("C2")) == Quad {
     origin: point(3000, 2000, 0),
     next_column: point(4000, 2000, 0),
     next_row: point(3000, 3000, 0),

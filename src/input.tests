@@ -12,7 +12,7 @@ import ./samples { label, point }
 test "a spreadsheet's export is read, with its rows and columns in any order" {
   text = "\u{feff}Z, X, Y, Corner, note\r\n15, 1e3, 1000, B2, ridge\r\n0,0,0,A1,\r\n\r\n0,0,1000,A2,\r\n0,1000,0,B1,"
   expect read_grid(text).points == read_grid(square).points
-  expect read_grid(text).corners_of(label("A1")).fourth == point(1000, 1000, 15)
+  expect read_grid(text).quad_of(label("A1")).fourth == point(1000, 1000, 15)
 }
 
 test "any grid reads back, whatever the order of its lines and columns" (

@@ -1,6 +1,6 @@
 // How a panel sits: the rotation that takes the building's axes to the panel's own.
 import extra/space { Quat }
-import ./geometry { Corners, Triangle }
+import ./geometry { Quad, Triangle }
 
 // In degrees: turn about z by the yaw, then about the turned y by the pitch, and then about the
 // turned x by the roll.
@@ -11,10 +11,10 @@ pub data JigRotation { w: F64, x: F64, y: F64, z: F64 }
 
 pub data Rotation { angles: Angles, jig: JigRotation }
 
-pub fn of_panel(corners: Corners) -> Rotation {
-  require corners.has_normal()
+pub fn of_quad(quad: Quad) -> Rotation {
+  require quad.has_normal()
 
-  of_triangle(corners.first_three())
+  of_triangle(quad.first_three())
 }
 
 pub fn of_triangle(triangle: Triangle) -> Rotation {

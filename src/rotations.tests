@@ -8,11 +8,11 @@ fn toward(from: Point, to: Point) -> V3 {
   offset.normalize() else panic("the corners differ")
 }
 
-fn check_lies_on_its_corners(corners: Corners) {
+fn check_lies_on_its_corners(quad: Quad) {
   check_axes(
-    of_panel(corners),
-    along: toward(corners.origin, corners.next_column),
-    to_next_row: toward(corners.origin, corners.next_row),
+    of_quad(quad),
+    along: toward(quad.origin, quad.next_column),
+    to_next_row: toward(quad.origin, quad.next_row),
   )
 }
 
@@ -30,17 +30,17 @@ fn check_axes(rotation: Rotation, along: V3, to_next_row: V3) {
   expect (jig_length(jig) - 1.0).abs() < 1e-9
 }
 
-fn spanning(next_column: Point, next_row: Point) -> Corners {
-  Corners { ..rectangle(1, 1), next_column, next_row }
+fn spanning(next_column: Point, next_row: Point) -> Quad {
+  Quad { ..rectangle(1, 1), next_column, next_row }
 }
 
 fn rounded_angles(next_column: Point, next_row: Point) -> (F64, F64, F64) {
-  angles = of_panel(spanning(next_column, next_row)).angles
+  angles = of_quad(spanning(next_column, next_row)).angles
   (angles.yaw.round_to(6), angles.pitch.round_to(6), angles.roll.round_to(6))
 }
 
 test "a level panel along the building's axes isn't rotated" {
-  expect of_panel(rectangle(1000, 2000, lift: 50)).jig
+  expect of_quad(rectangle(1000, 2000, lift: 50)).jig
     == JigRotation { w: 1.0, x: 0.0, y: 0.0, z: 0.0 }
   expect rounded_angles(point(1, 0, 0), point(0, 1, 0)) == (0.0, 0.0, 0.0)
 }
@@ -61,20 +61,20 @@ test "a first edge that's all but vertical" {
 }
 
 test "every panel along the axes and their diagonals" {
-  corners = spanning(
+  quad = spanning(
     point(each(-1, 0, 1), each(-1, 0, 1), each(-1, 0, 1)),
     point(each(-1, 0, 1), each(-1, 0, 1), each(-1, 0, 1)),
   )
-  if corners.has_normal() { check_lies_on_its_corners(corners) }
+  if quad.has_normal() { check_lies_on_its_corners(quad) }
 }
 
-test "both forms lay a flat panel on its three corners" (corners: Corners) {
-  if corners.has_normal() { check_lies_on_its_corners(corners) }
+test "both forms lay a flat panel on its three corners" (quad: Quad) {
+  if quad.has_normal() { check_lies_on_its_corners(quad) }
 }
 
 test "a vertical first edge gives no roll, whichever way the panel faces" (next_row: Point) {
-  corners = spanning(point(0, 0, each(3000, -3000)), next_row)
-  if corners.has_normal() { expect of_panel(corners).angles.roll == 0.0 }
+  quad = spanning(point(0, 0, each(3000, -3000)), next_row)
+  if quad.has_normal() { expect of_quad(quad).angles.roll == 0.0 }
 }
 
 test "both forms lay a triangle on its corners, with y toward the second row" (triangle: Triangle) {

@@ -10,9 +10,9 @@ pub proof fn overwarped_panel_is_flagged(
   position: Int,
 ) {
   require grid.has_panel(label), grid.shape_at(label) is :quad
-  require is_longest_edge(grid.corners_of(label), edge)
+  require is_longest_edge(grid.quad_of(label), edge)
   require size_classes.covers(position, edge)
-  require warp_exceeds(grid.corners_of(label), size_classes.all[position].max_warp.units)
+  require warp_exceeds(grid.quad_of(label), size_classes.all[position].max_warp.units)
   claim if fit(grid, size_classes) returns schedule {
     schedule.flagged.any(panel => panel.label == label)
   }
@@ -22,7 +22,7 @@ pub proof fn overwarped_panel_is_flagged(
     prove times_listed(schedule, label) == 1
     prove every panel in schedule.accepted { panel.label != label } by {
       if panel.label == label {
-        geometry.one_longest_edge(grid.corners_of(label), edge, panel.longest_edge)
+        geometry.one_longest_edge(grid.quad_of(label), edge, panel.longest_edge)
       }
     }
 
@@ -87,9 +87,9 @@ proof fn same_figures(a: Grid, b: Grid, size_classes: Classes, one: Panel, other
   claim identical(one, other)
 
   match a.outline_of(one.label) {
-    :quad(corners) => {
-      geometry.one_longest_edge(corners, one.longest_edge, other.longest_edge)
-      geometry.one_warp(corners, one.warp.units, other.warp.units)
+    :quad(quad) => {
+      geometry.one_longest_edge(quad, one.longest_edge, other.longest_edge)
+      geometry.one_warp(quad, one.warp.units, other.warp.units)
     }
     :triangle(triangle) => geometry.one_longest_side(triangle, one.longest_edge, other.longest_edge)
   }
@@ -116,7 +116,7 @@ pub proof fn triangle_is_accepted(grid: Grid, size_classes: Classes, label: Labe
 // Whether the panel's true warp, from the grid's own points, is at most this. A triangle has none.
 pub spec fn lies_flat(label: Label, grid: Grid, max_flat: Warp) -> Bool {
   grid.has_panel(label) and match grid.outline_of(label) {
-    :quad(corners) => not warp_exceeds(corners, max_flat.units)
+    :quad(quad) => not warp_exceeds(quad, max_flat.units)
     :triangle(_) => true
   }
 }

@@ -2,14 +2,14 @@ part of geometry
 
 // A check on `warp_exceeds`: if three corners are level, the warp is what a tape would measure
 // straight up or down to the fourth.
-pub proof fn level_warp_is_the_height(corners: Corners, limit: Warp) {
-  require corners.has_normal()
-  require corners.origin.z == corners.next_column.z, corners.origin.z == corners.next_row.z
+pub proof fn level_warp_is_the_height(quad: Quad, limit: Warp) {
+  require quad.has_normal()
+  require quad.origin.z == quad.next_column.z, quad.origin.z == quad.next_row.z
 
-  spec height = corners.fourth.z.units - corners.origin.z.units
-  claim warp_exceeds(corners, limit.units) == (max(height, -height) > limit.units * 1000)
+  spec height = quad.fourth.z.units - quad.origin.z.units
+  claim warp_exceeds(quad, limit.units) == (max(height, -height) > limit.units * 1000)
 
-  spec normal = normal_of(corners)
+  spec normal = normal_of(quad)
   prove normal.x == 0 and normal.y == 0 and normal.z != 0
   scale_cancels(height, limit.units, normal.z)
 }
@@ -23,8 +23,8 @@ proof fn scale_cancels(height: Int, limit: Int, scale: Int) {
 }
 
 // A panel has only one longest edge in whole millimetres, so it has only one class.
-pub proof fn one_longest_edge(corners: Corners, a: WholeMillimetres, b: WholeMillimetres) {
-  require is_longest_edge(corners, a), is_longest_edge(corners, b)
+pub proof fn one_longest_edge(quad: Quad, a: WholeMillimetres, b: WholeMillimetres) {
+  require is_longest_edge(quad, a), is_longest_edge(quad, b)
   claim a == b
 }
 
@@ -33,28 +33,27 @@ pub proof fn one_longest_side(triangle: Triangle, a: WholeMillimetres, b: WholeM
   claim a == b
 }
 
-pub proof fn one_warp(corners: Corners, a: Int, b: Int) {
-  require is_warp(corners, a), is_warp(corners, b)
+pub proof fn one_warp(quad: Quad, a: Int, b: Int) {
+  require is_warp(quad, a), is_warp(quad, b)
   claim a == b
 }
 
-proof fn rounded_warp_decides(corners: Corners, warp: Int, limit: Int) {
-  require is_warp(corners, warp), limit >= 0
-  claim (warp > limit) == warp_exceeds(corners, limit)
+proof fn rounded_warp_decides(quad: Quad, warp: Int, limit: Int) {
+  require is_warp(quad, warp), limit >= 0
+  claim (warp > limit) == warp_exceeds(quad, limit)
 }
 
 // A harm to rule out: a grid in metres, whose edges are a few units long, never gets a report.
-pub proof fn tiny_panel_has_no_plane(corners: Corners, edge: WholeMillimetres) {
-  require is_longest_edge(corners, edge), edge < 10
-  claim not corners.has_plane()
+pub proof fn tiny_panel_has_no_plane(quad: Quad, edge: WholeMillimetres) {
+  require is_longest_edge(quad, edge), edge < 10
+  claim not quad.has_plane()
 
-  spec along = between(corners.origin, corners.next_column)
-  spec up = between(corners.origin, corners.next_row)
+  spec along = between(quad.origin, quad.next_column)
+  spec up = between(quad.origin, quad.next_row)
   prove dot(along, along) < tolerance_squared
   area_is_at_most_the_product(along, up)
-  apart_unless_equal(corners.origin, corners.next_row)
-  prove corners.origin == corners.next_row
-    or is_near_line(corners.next_column, corners.origin, corners.next_row)
+  apart_unless_equal(quad.origin, quad.next_row)
+  prove quad.origin == quad.next_row or is_near_line(quad.next_column, quad.origin, quad.next_row)
 }
 
 proof fn area_is_at_most_the_product(a: Vector, b: Vector) {
@@ -64,17 +63,17 @@ proof fn area_is_at_most_the_product(a: Vector, b: Vector) {
 }
 
 // The opposite harm is to refuse a good roof. A fourth corner may always be at a dome's crown.
-pub proof fn triangle_is_convex(corners: Corners) {
-  require corners.fourth == corners.next_column or corners.fourth == corners.next_row
-  claim corners.is_convex()
+pub proof fn quad_at_a_crown_is_convex(quad: Quad) {
+  require quad.fourth == quad.next_column or quad.fourth == quad.next_row
+  claim quad.is_convex()
 
-  wrong_sides_are_on_the_right(corners)
-  corner_is_not_right(corners.fourth, corners.next_row, corners.next_column, normal_of(corners))
-  corner_is_not_right(corners.fourth, corners.origin, corners.next_column, normal_of(corners))
-  corner_is_not_right(corners.fourth, corners.next_row, corners.origin, normal_of(corners))
+  wrong_sides_are_on_the_right(quad)
+  corner_is_not_right(quad.fourth, quad.next_row, quad.next_column, normal_of(quad))
+  corner_is_not_right(quad.fourth, quad.origin, quad.next_column, normal_of(quad))
+  corner_is_not_right(quad.fourth, quad.next_row, quad.origin, normal_of(quad))
 }
 
-// No corner of a triangle is to the right of one of its sides.
+// Of three points that set the normal, none is to the right of the line through two of them.
 proof fn corner_is_not_right(point: Point, start: Point, end: Point, normal: Vector) {
   require point == start
     or point == end
@@ -90,7 +89,7 @@ proof fn longest_side_decides(triangle: Triangle) {
   spec area_squared = dot(normal, normal)
   spec side_squared =
     max(max(distance_squared(a, b), distance_squared(a, c)), distance_squared(b, c))
-  claim spans_no_plane(triangle)
+  claim triangle_lacks_plane(triangle)
     == (area_squared <= 0 or area_squared < side_squared * tolerance_squared)
 
   // A triangle has the same area whichever side is its base.
@@ -107,12 +106,12 @@ spec fn is_right(point: Point, start: Point, end: Point, normal: Vector) -> Bool
     and reach * reach > dot(normal, normal) * (distance_squared(start, end) * tolerance_squared)
 }
 
-proof fn wrong_sides_are_on_the_right(corners: Corners) {
-  spec a1 = corners.origin
-  spec b1 = corners.next_column
-  spec a2 = corners.next_row
-  spec b2 = corners.fourth
-  spec normal = normal_of(corners)
+proof fn wrong_sides_are_on_the_right(quad: Quad) {
+  spec a1 = quad.origin
+  spec b1 = quad.next_column
+  spec a2 = quad.next_row
+  spec b2 = quad.fourth
+  spec normal = normal_of(quad)
   claim is_past_line(b2, b1, a2, :same, a1) == is_right(b2, a2, b1, normal)
   claim is_past_line(b2, a1, b1, :opposite, a2) == is_right(b2, a1, b1, normal)
   claim is_past_line(b2, a1, a2, :opposite, b1) == is_right(b2, a2, a1, normal)
