@@ -1,5 +1,5 @@
 // The grid of corner points. A panel has the label of its corner with the lowest column and row.
-import ./geometry { Quad, Outline, Point, Triangle }
+import ./geometry { Outline, Point, Quad, Row, Triangle }
 import ./labels { Label, Ordinal, comes_before }
 import ./layouts { Corner, Layout, Rectangle, Shape }
 
@@ -161,12 +161,11 @@ pub fn Grid.quad_of(self, panel: Label) -> Quad {
     }
   }
 
-  Label { column, row } = panel
   Quad {
-    origin: @point_at(column, row),
-    next_column: @point_at(column + 1, row),
-    next_row: @point_at(column, row + 1),
-    fourth: @point_at(column + 1, row + 1),
+    origin: @point_at(panel, :origin),
+    next_column: @point_at(panel, :next_column),
+    next_row: @point_at(panel, :next_row),
+    fourth: @point_at(panel, :fourth),
   }
 }
 
@@ -190,19 +189,18 @@ fn Grid.triangle_of(self, panel: Label, without: Corner) -> Triangle {
     }
   }
 
-  Label { column, row } = panel
-  (base, apex): (Ordinal, Label) = match without {
-    :origin => (row + 1, Label { column: column + 1, row })
-    :next_column => (row + 1, Label { column, row })
-    :next_row => (row, Label { column: column + 1, row: row + 1 })
-    :fourth => (row, Label { column, row: row + 1 })
+  (start, end, apex, apex_row): (Corner, Corner, Corner, Row) = match without {
+    :origin => (:next_row, :fourth, :next_column, :first)
+    :next_column => (:next_row, :fourth, :origin, :first)
+    :next_row => (:origin, :next_column, :fourth, :second)
+    :fourth => (:origin, :next_column, :next_row, :second)
   }
 
   Triangle {
-    start: @point_at(column, base),
-    end: @point_at(column + 1, base),
-    apex: @point_at(apex.column, apex.row),
-    apex_row: if apex.row == row { :first } else { :second },
+    start: @point_at(panel, start),
+    end: @point_at(panel, end),
+    apex: @point_at(panel, apex),
+    apex_row,
   }
 }
 
@@ -216,11 +214,11 @@ pub fn Grid.outline_of(self, panel: Label) -> Outline {
   }
 }
 
-fn Grid.point_at(self, column: Ordinal, row: Ordinal) -> Point {
-  proved require @points.has(Label { column, row })
+fn Grid.point_at(self, panel: Label, corner: Corner) -> Point {
+  proved require @rectangle.has(panel) and @points.has(corner.label_at(panel))
   claim never panics
 
-  @points.get(Label { column, row }) else panic("every pane has its corners")
+  @points.get(corner.label_at(panel)) else panic("every pane has its corners")
 }
 
 // A check on `quad_of`: the glass has no gaps, because neighbours share both ends of an edge.

@@ -16,18 +16,34 @@ pub spec fn Block.has(self, place: Label) -> Bool {
   @first.column <= place.column <= @last.column and @first.row <= place.row <= @last.row
 }
 
-// For place A1, these are A1, B1, A2 and B2.
-pub type Corner = origin | next_column | next_row | fourth
+// A place's corners, and how many columns and rows each is on from the place's own label. For place
+// A1, they're A1, B1, A2 and B2.
+pub table Corner | column_step: Step | row_step: Step {
+  origin         | 0                 | 0
+  next_column    | 1                 | 0
+  next_row       | 0                 | 1
+  fourth         | 1                 | 1
+}
+
+pub type Step = Int where 0 <= it <= 1
+
+pub fn Corner.label_at(self, place: Label) -> Label {
+  Label { column: place.column + @column_step, row: place.row + @row_step }
+}
 
 // Which of the place's corners has this label, if any.
 pub fn corner_of(place: Label, label: Label) -> Corner? {
-  match (label.column - place.column, label.row - place.row) {
-    (0, 0) => :origin
-    (1, 0) => :next_column
-    (0, 1) => :next_row
-    (1, 1) => :fourth
+  // Other claims use this function, so it's checked without the table that their code goes by.
+  claim result == match (label.column - place.column, label.row - place.row) {
+    (0, 0) => some(Corner.origin)
+    (1, 0) => some(Corner.next_column)
+    (0, 1) => some(Corner.next_row)
+    (1, 1) => some(Corner.fourth)
     else => none
   }
+
+  steps = (label.column - place.column, label.row - place.row)
+  Corner.all.first_where(corner => (corner.column_step, corner.row_step) == steps)
 }
 
 pub type Shape = quad | triangle(without: Corner) | open
