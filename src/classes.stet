@@ -28,7 +28,7 @@ pub Problem is Shown {
   }
 }
 
-fn SizeClass.fits(self, length: WholeMillimetres) -> Bool {
+fn SizeClass.takes(self, length: WholeMillimetres) -> Bool {
   if @max_edge is some(max_edge) { length <= max_edge } else { true }
 }
 
@@ -85,5 +85,5 @@ pub fn Classes.position_for(self, length: WholeMillimetres) -> Int {
   claim 0 <= result < @all.size
   claim every position in 0..@all.size { @covers(position, length) == (position == result) }
 
-  @all.find_where(class => class.fits(length)) else panic("the last class has no upper end")
+  @all.find_where(class => class.takes(length)) else panic("the last class has no upper end")
 }

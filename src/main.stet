@@ -2,7 +2,7 @@
 import cli
 import io
 import system
-import ./fitting
+import ./schedules
 import ./geometry
 import ./grids { Grid }
 import ./input
@@ -63,8 +63,8 @@ fn load_layout(file: cli.File, rectangle: Rectangle, grid_file: cli.File) -> Lay
   }
 }
 
-fn fit_files(options: Options) -> fitting.Schedule {
-  // The schedule is what `fit` made of the files that the engineer named.
+fn measure_files(options: Options) -> schedules.Schedule {
+  // The schedule is what `measure_roof` made of the files that the engineer named.
   claim before input.read_corners(text) {
     any read_text(file) returned contents { identical(file, options.grid) and contents == text }
   }
@@ -91,7 +91,7 @@ fn fit_files(options: Options) -> fitting.Schedule {
   }
 
   claim if succeeds {
-    any fitting.fit(grid, size_classes) returned schedule {
+    any schedules.measure_roof(grid, size_classes) returned schedule {
       identical(schedule, result)
         and (any Grid.new(_, _) returned given { identical(given, grid) })
         and (any input.read_classes(_) returned given { identical(given, size_classes) })
@@ -105,7 +105,7 @@ fn fit_files(options: Options) -> fitting.Schedule {
       or grids.rectangle_of failed _
       or load_layout failed _
       or Grid.new failed _
-      or fitting.fit failed _
+      or schedules.measure_roof failed _
   }
 
   grid_text = read_text(options.grid)
@@ -115,7 +115,9 @@ fn fit_files(options: Options) -> fitting.Schedule {
   rectangle = grids.rectangle_of(points) catch e { fail bad_input(options.grid, "{e}") }
   var layout: Layout? = none
   if options.layout is some(file) { layout = load_layout(file, rectangle, options.grid) }
-  fitting.fit(Grid(points, layout), size_classes) catch e { fail bad_input(options.grid, "{e}") }
+  schedules.measure_roof(Grid(points, layout), size_classes) catch e {
+    fail bad_input(options.grid, "{e}")
+  }
 }
 
 // Prints the message on standard error, with any control characters escaped, and returns the code.
@@ -124,28 +126,28 @@ fn report_error(exit_code: u8, message: Str) -> u8 {
 }
 
 fn main() -> u8 {
-  // Nothing is printed until all of the input has been read and fitted.
-  claim before io.write_stdout(_) { fit_files returned _ }
+  // Nothing is printed until all of the input has been read and measured.
+  claim before io.write_stdout(_) { measure_files returned _ }
   claim never uses Stdout except [io.write_stdout, cli.read, cli.report]
 
-  // A valid command line is always fitted, and bad input exits with 2.
+  // A valid command line is always acted on, and bad input exits with 2.
   claim cli.read<Options>(_, _, _, _, _) called
-  claim after cli.read<Options>(_, _, _, _, _) returned _ { fit_files called }
-  claim before fit_files(fitted) {
-    any cli.read<Options>(_, _, _, _, _) returned given { identical(given, fitted) }
+  claim after cli.read<Options>(_, _, _, _, _) returned _ { measure_files called }
+  claim before measure_files(used) {
+    any cli.read<Options>(_, _, _, _, _) returned given { identical(given, used) }
   }
 
-  claim if fit_files failed _ { result == 2 }
+  claim if measure_files failed _ { result == 2 }
 
   // The whole report is printed, once, and the exit code says whether it flags a panel.
   claim if io.write_stdout failed _ { result == 3 }
-  claim io.write_stdout failed _ or every fit_files(fitted) returned schedule {
-    io.printed() == report.render(schedule, fitted.thickness, fitted.flat).bytes
+  claim io.write_stdout failed _ or every measure_files(used) returned schedule {
+    io.printed() == report.render(schedule, used.thickness, used.flat).bytes
       and result == if schedule.flagged.is_empty() { 0 } else { 1 }
   }
 
   options = cli.read<Options>("glazefit", reject_repeats: true) catch e { return cli.report(e) }
-  schedule = fit_files(options) catch e { return report_error(2, e.message) }
+  schedule = measure_files(options) catch e { return report_error(2, e.message) }
   io.write_stdout(report.render(schedule, options.thickness, options.flat)) catch e {
     return report_error(3, "the report is incomplete: {e.unquoted()}")
   }

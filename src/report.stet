@@ -3,7 +3,7 @@ part proofs/report
 
 import unicode { Align }
 import ./classes { Classes }
-import ./fitting { Fit, Panel, Schedule }
+import ./schedules { Fit, Panel, Schedule }
 import ./geometry { Millimetres, Warp }
 import ./grids { Grid }
 import ./labels { Label }

@@ -1,5 +1,5 @@
 #!/bin/sh
-# Fits a roof of 750 by 200 panels, whose columns run past ZZ, and checks the lists against awk's.
+# Measures a roof of 750 by 200 panels, whose columns run past ZZ, and checks the lists against awk's.
 set -eu
 
 # The surface is z = c * r * r / 10 at column c and row r, so each panel has its own slope and warp.

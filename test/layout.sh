@@ -1,5 +1,5 @@
 #!/bin/sh
-# Fits a million places that each have a line in the layout, and then the largest rectangle.
+# Measures a million places that each have a line in the layout, and then the largest rectangle.
 set -eu
 
 printf 'class,max_edge,max_warp\nany,,3\n' > classes.csv

@@ -21,13 +21,13 @@ pub proof fn each_panel_has_one_row(
   max_flat: Warp?,
   label: Label,
 ) {
-  claim if fitting.fit(grid, size_classes) returns schedule {
+  claim if schedules.measure_roof(grid, size_classes) returns schedule {
     flagged_table(schedule, thickness).times_named(label)
         + accepted_table(schedule, thickness, max_flat).times_named(label)
       == if grid.has_panel(label) { 1 } else { 0 }
   }
 
-  if fitting.fit(grid, size_classes) returns schedule {
+  if schedules.measure_roof(grid, size_classes) returns schedule {
     rows_name_their_panels(flagged_table(schedule, thickness), label)
     rows_name_their_panels(accepted_table(schedule, thickness, max_flat), label)
   }
@@ -47,17 +47,17 @@ pub proof fn rows_tell_the_true_fit(
   max_flat: Warp,
   at: Int,
 ) {
-  claim if fitting.fit(grid, size_classes) returns schedule {
+  claim if schedules.measure_roof(grid, size_classes) returns schedule {
     accepted = accepted_table(schedule, thickness, max_flat)
     if accepted.has_fit_at(at) {
       every row in accepted.rows()[1..] {
         labels.parse(row[0]) is some(label)
-          and row[at] == if fitting.lies_flat(label, grid, max_flat) { "flat" } else { "bent" }
+          and row[at] == if schedules.lies_flat(label, grid, max_flat) { "flat" } else { "bent" }
       }
     }
   }
 
-  fitting.fit_goes_by_true_warp(grid, size_classes, max_flat)
+  schedules.fit_goes_by_true_warp(grid, size_classes, max_flat)
 }
 
 // The summary's two counts are those of the rows that say so, and they leave no panel out.

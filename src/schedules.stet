@@ -1,5 +1,5 @@
 // Measures every panel of a grid, and sorts them into those that can be cold-bent and the rest.
-part proofs/fitting
+part proofs/schedules
 
 import ./classes { Classes, SizeClass }
 import ./geometry {
@@ -111,7 +111,7 @@ spec fn is_true_fault(refusal: BadShape, grid: Grid) -> Bool {
   }
 }
 
-fn measure(label: Label, grid: Grid, size_classes: Classes) -> Panel {
+fn measure_panel(label: Label, grid: Grid, size_classes: Classes) -> Panel {
   require grid.has_panel(label)
   claim succeeds == is_pane(label, grid)
   claim if fails BadShape(refusal) { refusal.panel == label and is_true_fault(refusal, grid) }
@@ -150,7 +150,7 @@ spec fn times_listed(schedule: Schedule, label: Label) -> Int {
     + schedule.flagged.count(panel => panel.label == label)
 }
 
-pub fn fit(grid: Grid, size_classes: Classes) -> Schedule fails BadShape {
+pub fn measure_roof(grid: Grid, size_classes: Classes) -> Schedule fails BadShape {
   // Each panel is listed exactly once, and nothing else is listed.
   claim if succeeds {
     every label: Label {
@@ -225,7 +225,7 @@ pub fn fit(grid: Grid, size_classes: Classes) -> Schedule fails BadShape {
       continue
     }
 
-    panel = measure(label, grid, size_classes)
+    panel = measure_panel(label, grid, size_classes)
     if panel.excess() > 0 { schedule.flagged.push(panel) } else { schedule.accepted.push(panel) }
   }
 

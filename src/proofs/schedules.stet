@@ -1,4 +1,4 @@
-part of fitting
+part of schedules
 
 // The harm to rule out, put in terms of the input alone: a panel that's warped beyond the limit for
 // its size is never left off the flagged list.
@@ -13,11 +13,11 @@ pub proof fn overwarped_panel_is_flagged(
   require is_longest_edge(grid.quad_of(label), edge)
   require size_classes.covers(position, edge)
   require warp_exceeds(grid.quad_of(label), size_classes.all[position].max_warp.units)
-  claim if fit(grid, size_classes) returns schedule {
+  claim if measure_roof(grid, size_classes) returns schedule {
     schedule.flagged.any(panel => panel.label == label)
   }
 
-  if fit(grid, size_classes) returns schedule {
+  if measure_roof(grid, size_classes) returns schedule {
     // The panel is listed once, and can't be among the accepted.
     prove times_listed(schedule, label) == 1
     prove every panel in schedule.accepted { panel.label != label } by {
@@ -53,14 +53,15 @@ pub proof fn only_own_corners_matter(
   other: Panel,
 ) {
   require one.label == other.label, agree_at(a, b, one.label)
-  claim if fit(a, size_classes) returns first and fit(b, size_classes) returns second {
+  claim if measure_roof(a, size_classes) returns first
+      and measure_roof(b, size_classes) returns second {
     if is_in(first, one) and is_in(second, other) {
       identical(one, other) and is_among(first.flagged, one) == is_among(second.flagged, other)
     }
   }
 
   same_outline(a, b, one.label)
-  if fit(a, size_classes) returns first and fit(b, size_classes) returns second {
+  if measure_roof(a, size_classes) returns first and measure_roof(b, size_classes) returns second {
     if is_in(first, one) and is_in(second, other) { same_figures(a, b, size_classes, one, other) }
   }
 }
@@ -102,11 +103,11 @@ proof fn same_figures(a: Grid, b: Grid, size_classes: Classes, one: Panel, other
 // A triangle is never flagged, and has no warp.
 pub proof fn triangle_is_accepted(grid: Grid, size_classes: Classes, label: Label) {
   require grid.has_panel(label), grid.shape_at(label) is :triangle(_)
-  claim if fit(grid, size_classes) returns schedule {
+  claim if measure_roof(grid, size_classes) returns schedule {
     schedule.accepted.any(panel => panel.label == label and panel.warp == 0)
   }
 
-  if fit(grid, size_classes) returns schedule {
+  if measure_roof(grid, size_classes) returns schedule {
     prove times_listed(schedule, label) == 1
     prove schedule.flagged.count(panel => panel.label == label) == 0
     prove schedule.accepted.count(panel => panel.label == label) > 0
@@ -123,7 +124,7 @@ pub spec fn lies_flat(label: Label, grid: Grid, max_flat: Warp) -> Bool {
 
 // Rounding never sends a panel that needs clamps to the crew without them, nor the other way.
 pub proof fn fit_goes_by_true_warp(grid: Grid, size_classes: Classes, max_flat: Warp) {
-  claim if fit(grid, size_classes) returns schedule {
+  claim if measure_roof(grid, size_classes) returns schedule {
     every panel in schedule.accepted {
       (panel.fit_within(max_flat) == :flat) == lies_flat(panel.label, grid, max_flat)
     }
