@@ -23,15 +23,16 @@ spec fn is_corner_in(rectangle: Rectangle, label: Label) -> Bool {
   label.column <= rectangle.columns + 1 and label.row <= rectangle.rows + 1
 }
 
-pub type Problem = too_small | missing_corner(Label)
+pub data TooSmall {}
 
-pub Problem is Shown {
-  fn text(self) -> Text {
-    match self {
-      :too_small => "a grid needs at least two columns and two rows of corners"
-      :missing_corner(label) => "corner {label} is missing"
-    }
-  }
+pub TooSmall is Shown {
+  fn text(self) -> Text { "a grid needs at least two columns and two rows of corners" }
+}
+
+pub data MissingCorner { label: Label }
+
+pub MissingCorner is Shown {
+  fn text(self) -> Text { "corner {@label} is missing" }
 }
 
 spec fn fills_up_to(points: Map<Label, Point>, last: Label) -> Bool {
@@ -47,9 +48,8 @@ pub spec fn is_rectangle_of(points: Map<Label, Point>, rectangle: Rectangle) -> 
     and (any label, _ in points { label.row == rectangle.rows + 1 })
 }
 
-pub fn rectangle_of(points: Map<Label, Point>) -> Rectangle {
+pub fn rectangle_of(points: Map<Label, Point>) -> Rectangle fails TooSmall {
   claim if succeeds { is_rectangle_of(points, result) }
-  claim if fails { fails Problem.too_small }
   claim succeeds
     == ((any label, _ in points { label.column >= 2 })
       and (any label, _ in points { label.row >= 2 }))
@@ -63,7 +63,7 @@ pub fn rectangle_of(points: Map<Label, Point>) -> Rectangle {
     rows = max(rows, label.row)
   }
 
-  if columns < 2 or rows < 2 { fail Problem.too_small }
+  if columns < 2 or rows < 2 { fail TooSmall {} }
   Rectangle { columns: columns - 1, rows: rows - 1 }
 }
 
@@ -88,9 +88,14 @@ fn is_used(rectangle: Rectangle, layout: Layout?, label: Label) -> Bool {
     or pane_uses(rectangle, layout, Label { column: left, row: above }, label)
 }
 
-pub fn Grid.new(take points: Map<Label, Point>, take layout: Layout? = none) -> Grid {
+// `rectangle` is from `rectangle_of`. The caller finds it, since a layout can't be read without it.
+pub fn Grid.new(take points: Map<Label, Point>, rectangle: Rectangle, take layout: Layout?) -> Grid
+    fails MissingCorner {
+  proved require is_rectangle_of(points, rectangle)
   claim if succeeds {
-    identical(result.points, old points) and result.layout == old layout
+    identical(result.points, old points)
+      and result.rectangle == rectangle
+      and result.layout == old layout
   }
 
   // Any full rectangle of corners is accepted, and a corner that's called missing really is.
@@ -98,22 +103,16 @@ pub fn Grid.new(take points: Map<Label, Point>, take layout: Layout? = none) -> 
     if last.column >= 2 and last.row >= 2 and fills_up_to(old points, last) { succeeds }
   }
 
-  claim if fails Problem.missing_corner(label) { not (old points).has(label) }
+  claim if fails MissingCorner(missing) { not (old points).has(missing.label) }
 
-  // It's refused only if it's too small, or for the first corner that a pane uses and that's
-  // missing.
-  claim if fails Problem.too_small { not (rectangle_of(old points) returns _) }
-  claim if fails Problem.missing_corner(label) {
-    rectangle_of(old points) returns rectangle
-      and is_used(rectangle, old layout, label)
-      and every earlier: Label {
-        if comes_before(earlier, label) and is_used(rectangle, old layout, earlier) {
-          (old points).has(earlier)
-        }
+  // It's refused only for the first corner that a pane uses and that's missing.
+  claim if fails MissingCorner(missing) {
+    is_used(rectangle, old layout, missing.label) and every earlier: Label {
+      if comes_before(earlier, missing.label) and is_used(rectangle, old layout, earlier) {
+        (old points).has(earlier)
       }
+    }
   }
-
-  rectangle = rectangle_of(points)
 
   // This stops at the first gap, so a mistyped label such as A1000000000 costs no time.
   for row in 0..rectangle.rows + 1 {
@@ -124,7 +123,7 @@ pub fn Grid.new(take points: Map<Label, Point>, take layout: Layout? = none) -> 
     for column in 0..rectangle.columns + 1 {
       label = Label { column: column + 1, row: row + 1 }
       if not points.has(label) and is_used(rectangle, layout, label) {
-        fail Problem.missing_corner(label)
+        fail MissingCorner { label }
       }
     }
   }

@@ -1,7 +1,7 @@
-import ./samples { label, layout_for, level_points, point }
+import ./samples { grid_of, label, layout_for, level_points, point }
 
 test "a panel lies between its own corner and the next column and row" {
-  grid = Grid(level_points(4, 3))
+  grid = grid_of(level_points(4, 3))
   expect grid.quad_of(label("C2")) == Quad {
     origin: point(3000, 2000, 0),
     next_column: point(4000, 2000, 0),
@@ -14,20 +14,20 @@ test "a panel lies between its own corner and the next column and row" {
 
 test "a grid without a panel is refused" {
   (columns, rows) = each((0, 0), (1, 1), (5, 1), (1, 5))
-  expect Grid(level_points(columns, rows)) fails Problem.too_small
+  expect grid_of(level_points(columns, rows)) fails TooSmall {}
 }
 
 test "any missing corner is named" {
   missing = Label { column: each(1..=3), row: each(1..=3) }
   var points = level_points(3, 3)
   _ = points.swap_remove(missing)
-  expect Grid(points) fails Problem.missing_corner(missing)
+  expect grid_of(points) fails MissingCorner { label: missing }
 }
 
 test "a stray corner far away is refused at once" {
   var points = level_points(2, 2)
   points[Label { column: Int.max_value(), row: Int.max_value() }] = point(0, 0, 0)
-  expect Grid(points) fails Problem.missing_corner(label("C1"))
+  expect grid_of(points) fails MissingCorner { label: label("C1") }
 }
 
 test "the rectangle runs to the furthest column and the furthest row, wherever they are" {
@@ -41,14 +41,14 @@ test "a corner may be left out exactly when no pane uses it" {
   _ = points.swap_remove(missing)
   layout = layout_for(points, "A1:B2,open,\nC3,open,")
   if missing.text() is "A1" | "B1" | "A2" | "B2" | "D4" {
-    expect Grid(points, layout).rectangle == Rectangle { columns: 3, rows: 3 }
+    expect grid_of(points, layout).rectangle == Rectangle { columns: 3, rows: 3 }
   } else {
-    expect Grid(points, layout) fails Problem.missing_corner(missing)
+    expect grid_of(points, layout) fails MissingCorner { label: missing }
   }
 }
 
 test "the first missing corner is named row by row, and not pane by pane" {
   var points = level_points(4, 3)
   for name in ["A1", "B2", "D1"] { _ = points.swap_remove(label(name)) }
-  expect Grid(points, layout_for(points, "A1,open,")) fails Problem.missing_corner(label("D1"))
+  expect grid_of(points, layout_for(points, "A1,open,")) fails MissingCorner { label: label("D1") }
 }

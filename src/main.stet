@@ -73,12 +73,12 @@ fn measure_files(options: Options) -> schedules.Schedule {
     any read_text(file) returned contents { identical(file, options.classes) and contents == text }
   }
 
-  claim before Grid.new(points, _) {
+  claim before Grid.new(points, _, _) {
     any input.read_corners(_) returned given { identical(given, points) }
   }
 
   // There's a layout exactly if one was named, and it's read for the grid's own rectangle.
-  claim before Grid.new(points, layout) {
+  claim before Grid.new(points, _, layout) {
     match (options.layout, layout) {
       (some(named), some(used)) => any load_layout(file, _, _) returned given {
         identical(file, named)
@@ -93,7 +93,7 @@ fn measure_files(options: Options) -> schedules.Schedule {
   claim if succeeds {
     any schedules.measure_roof(grid, size_classes) returned schedule {
       identical(schedule, result)
-        and (any Grid.new(_, _) returned given { identical(given, grid) })
+        and (any Grid.new(_, _, _) returned given { identical(given, grid) })
         and (any input.read_classes(_) returned given { identical(given, size_classes) })
     }
   }
@@ -115,7 +115,7 @@ fn measure_files(options: Options) -> schedules.Schedule {
   rectangle = grids.rectangle_of(points) catch e { fail bad_input(options.grid, "{e}") }
   var layout: Layout? = none
   if options.layout is some(file) { layout = load_layout(file, rectangle, options.grid) }
-  schedules.measure_roof(Grid(points, layout), size_classes) catch e {
+  schedules.measure_roof(Grid(points, rectangle, layout), size_classes) catch e {
     fail bad_input(options.grid, "{e}")
   }
 }

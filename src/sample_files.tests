@@ -2,6 +2,7 @@
 import ./grids { Grid }
 import ./input
 import ./layouts { Rectangle }
+import ./samples { grid_of }
 
 pub const class_header = "class,max_edge,max_warp\n"
 pub const layout_header = "panel,shape,without\n"
@@ -39,7 +40,7 @@ pub const three_classes = "class,max_edge,max_warp\nS,1500,12\nM,2500,20\nL,,30\
 pub const three_places = "panel,shape,without\nA1,open,\nB1,triangle,B1\nC2:D3,open,\n"
 pub const four_by_three = Rectangle { columns: 4, rows: 3 }
 
-pub fn read_grid(text: Str) -> Grid { Grid(input.read_corners(text)) }
+pub fn read_grid(text: Str) -> Grid { grid_of(input.read_corners(text)) }
 
 pub type FileKind = grid | classes | layout
 

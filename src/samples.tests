@@ -1,6 +1,6 @@
 // Values that the tests of several modules share.
 import ./geometry { Coordinate, Quad, Point }
-import ./grids
+import ./grids { Grid }
 import ./input
 import ./labels { Label }
 import ./layouts { Layout }
@@ -29,6 +29,10 @@ pub fn level_points(columns: Int, rows: Int) -> Map<Label, Point> {
   }
 
   points
+}
+
+pub fn grid_of(points: Map<Label, Point>, layout: Layout? = none) -> Grid {
+  Grid(points, grids.rectangle_of(points), layout)
 }
 
 // Reads these lines of a layout, for the rectangle that the points span.

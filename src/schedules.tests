@@ -1,5 +1,5 @@
 import ./geometry { Coordinate, Point }
-import ./samples { label, layout_for, level_points, point }
+import ./samples { grid_of, label, layout_for, level_points, point }
 
 fn two_classes() -> Classes {
   Classes([
@@ -16,7 +16,7 @@ fn measure_one(width: Coordinate, lift: Coordinate) -> Schedule {
     (label("A2"), point(0, 1000, 0)),
     (label("B2"), point(width, 1000, lift)),
   ])
-  measure_roof(Grid(points), two_classes())
+  measure_roof(grid_of(points), two_classes())
 }
 
 fn names(panels: [Panel]) -> Text { panels.map(panel => panel.label.text()).join(" ") }
@@ -39,7 +39,7 @@ test "a warp far below a nanometre is still over 0" {
     (label("A2"), point(0, 1000, 0.000001)),
     (label("B2"), point(1000, 1001, 0.000001)),
   ])
-  expect measure_roof(Grid(points), two_classes()).accepted[0].fit_within(0) == :bent
+  expect measure_roof(grid_of(points), two_classes()).accepted[0].fit_within(0) == :bent
 }
 
 test "the longest edge chooses the limit" {
@@ -51,7 +51,7 @@ test "the longest edge chooses the limit" {
 test "a raised corner warps the four panels around it, which are listed row by row" {
   var points = level_points(4, 4)
   points[label("B2")] = point(2000, 2000, 12)
-  schedule = measure_roof(Grid(points), two_classes())
+  schedule = measure_roof(grid_of(points), two_classes())
   expect names(schedule.flagged) == "A1 B1 A2 B2"
   expect names(schedule.accepted) == "C1 C2 A3 B3 C3"
 }
@@ -63,13 +63,13 @@ test "a panel with no plane refuses the grid" {
 test "the first bad panel is named, row by row, whichever rule it breaks" {
   var points = level_points(3, 3)
   points[label("A3")] = points[label("A2")]
-  expect measure_roof(Grid(points), two_classes()) fails BadShape {
+  expect measure_roof(grid_of(points), two_classes()) fails BadShape {
     panel: label("A2"),
     fault: :no_plane,
   }
 
   points[label("C2")] = point(2100, 1100, 0)
-  expect measure_roof(Grid(points), two_classes()) fails BadShape {
+  expect measure_roof(grid_of(points), two_classes()) fails BadShape {
     panel: label("B1"),
     fault: :not_convex,
   }
@@ -77,7 +77,7 @@ test "the first bad panel is named, row by row, whichever rule it breaks" {
   // Now B1 breaks both rules.
   points[label("C1")] = point(2005, 1000, 0)
   points[label("C2")] = point(1000, 2000, 0)
-  expect measure_roof(Grid(points), two_classes()) fails BadShape {
+  expect measure_roof(grid_of(points), two_classes()) fails BadShape {
     panel: label("B1"),
     fault: :no_plane,
   }
@@ -87,15 +87,16 @@ test "an open place is counted and not listed, and no shape rule applies to it" 
   var points = level_points(4, 3)
   points[label("A1")] = points[label("B1")]
   points[label("D3")] = point(0, 0, 500)
-  schedule = measure_roof(Grid(points, layout_for(points, "A1,open,\nB2:C2,open,")), two_classes())
+  schedule =
+    measure_roof(grid_of(points, layout_for(points, "A1,open,\nB2:C2,open,")), two_classes())
   expect names(schedule.accepted) == "B1 C1 A2"
   expect schedule.flagged.is_empty() and schedule.open == 3
 }
 
 test "open places are counted only if there's a layout" {
   points = level_points(2, 2)
-  expect measure_roof(Grid(points), two_classes()).open is none
-  expect measure_roof(Grid(points, layout_for(points, "")), two_classes()).open == 0
+  expect measure_roof(grid_of(points), two_classes()).open is none
+  expect measure_roof(grid_of(points, layout_for(points, "")), two_classes()).open == 0
 }
 
 test "all four triangles of a flat parallelogram have its rotation" {
@@ -106,8 +107,8 @@ test "all four triangles of a flat parallelogram have its rotation" {
     (label("B2"), point(600, -500, 300)),
   ])
   layout = layout_for(points, "A1,triangle,{each("A1", "B1", "A2", "B2")}")
-  expect measure_roof(Grid(points, layout), two_classes()).accepted[0].rotation
-    == measure_roof(Grid(points), two_classes()).accepted[0].rotation
+  expect measure_roof(grid_of(points, layout), two_classes()).accepted[0].rotation
+    == measure_roof(grid_of(points), two_classes()).accepted[0].rotation
 }
 
 test "the corner that a triangle is without changes nothing, wherever it is" (moved: Point) {
@@ -115,9 +116,9 @@ test "the corner that a triangle is without changes nothing, wherever it is" (mo
   var points = level_points(2, 2)
   layout = layout_for(points, "A1,triangle,{without}")
   _ = points.swap_remove(label(without))
-  schedule = measure_roof(Grid(points, layout), two_classes())
+  schedule = measure_roof(grid_of(points, layout), two_classes())
   expect schedule.accepted.map(panel => (panel.longest_edge, panel.class.name)) == [(1414, "large")]
 
   points[label(without)] = moved
-  expect measure_roof(Grid(points, layout), two_classes()) == schedule
+  expect measure_roof(grid_of(points, layout), two_classes()) == schedule
 }
