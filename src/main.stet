@@ -41,7 +41,8 @@ fn read_text(file: cli.File) -> Text {
   io.read_text(file.path()) catch e { fail BadInput { message: "{e.unquoted()}" } }
 }
 
-fn load_layout(file: cli.File, rectangle: Rectangle, grid_file: cli.File) -> Layout {
+// A rectangle that's too large isn't this file's mistake, so that failure is left to the caller.
+fn load_layout(file: cli.File, rectangle: Rectangle) -> Layout {
   claim before input.read_layout(text, read_for) {
     read_for == rectangle
       and any read_text(named) returned contents { identical(named, file) and contents == text }
@@ -57,7 +58,7 @@ fn load_layout(file: cli.File, rectangle: Rectangle, grid_file: cli.File) -> Lay
   input.read_layout(read_text(file), rectangle) catch e {
     match e {
       BadInput(unreadable) => fail unreadable
-      layouts.TooLarge(_) => fail bad_input(grid_file, "{e}")
+      layouts.TooLarge(too_large) => fail too_large
       else => fail bad_input(file, "{e}")
     }
   }
@@ -80,7 +81,7 @@ fn measure_files(options: Options) -> schedules.Schedule {
   // There's a layout exactly if one was named, and it's read for the grid's own rectangle.
   claim before Grid.new(points, _, layout) {
     match (options.layout, layout) {
-      (some(named), some(used)) => any load_layout(file, _, _) returned given {
+      (some(named), some(used)) => any load_layout(file, _) returned given {
         identical(file, named)
           and identical(given, used)
           and grids.is_rectangle_of(points, used.rectangle)
@@ -108,16 +109,25 @@ fn measure_files(options: Options) -> schedules.Schedule {
       or schedules.measure_roof failed _
   }
 
+  // Only the first mistake is reported, so moving a step changes what the engineer is told.
+  // NOTES.md gives this order as a rule.
   grid_text = read_text(options.grid)
   classes_text = read_text(options.classes)
   size_classes = input.read_classes(classes_text) catch e { fail bad_input(options.classes, "{e}") }
   points = input.read_corners(grid_text) catch e { fail bad_input(options.grid, "{e}") }
   rectangle = grids.rectangle_of(points) catch e { fail bad_input(options.grid, "{e}") }
+
   var layout: Layout? = none
-  if options.layout is some(file) { layout = load_layout(file, rectangle, options.grid) }
-  schedules.measure_roof(Grid(points, rectangle, layout), size_classes) catch e {
-    fail bad_input(options.grid, "{e}")
+  if options.layout is some(file) {
+    // Only a layout limits the rectangle's size, but it's a label in the grid that has set it.
+    layout = load_layout(file, rectangle) catch layouts.TooLarge(e) {
+      fail bad_input(options.grid, "{e}")
+    }
   }
+
+  // The layout says which corners are needed, so a missing one can't be told any sooner.
+  grid = Grid(points, rectangle, layout) catch e { fail bad_input(options.grid, "{e}") }
+  schedules.measure_roof(grid, size_classes) catch e { fail bad_input(options.grid, "{e}") }
 }
 
 // Prints the message on standard error, with any control characters escaped, and returns the code.
