@@ -42,8 +42,12 @@ pub fn corner_of(place: Label, label: Label) -> Corner? {
     else => none
   }
 
-  steps = (label.column - place.column, label.row - place.row)
-  Corner.all.first_where(corner => (corner.column_step, corner.row_step) == steps)
+  (columns, rows) = (label.column - place.column, label.row - place.row)
+  for corner in Corner.all {
+    if corner.column_step == columns and corner.row_step == rows { return corner }
+  }
+
+  none
 }
 
 pub type Shape = quad | triangle(without: Corner) | open
