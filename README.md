@@ -1,11 +1,56 @@
 # glazefit
 
-Takes a freeform glass roof as a grid of corner points. It reports how each flat panel is rotated from the building's axes, and flags the panels that are too warped to cold-bend into place.
+glazefit is a command for facade engineers who have to build a curved roof from flat panels of glass. You give it the roof as a grid of corner points. It reports how each panel is rotated from the building's axes, and flags the panels that are too warped to be cold-bent into place.
 
-## Running it
-Build it with `stet build`, which writes tmp/main. Then:
+A panel's *warp* is how far its fourth corner is from the plane of the other three. The installer has to press that corner home, and the glass can take only so much of that twist.
 
+## Checking a roof
+You need two CSV files and the thickness of the glass. All lengths are in millimetres.
+
+The first file is **the grid**, which has a line for each corner. Corners are labelled like a spreadsheet's cells, with letters for the column and a number for the row. This is example/roof.csv:
+
+```text
+corner,x,y,z
+A1,0,0,6000.0
+B1,1200,0,6288.0
+C1,2400,0,6432.0
+D1,4200,0,6378.0
+A2,0,1200,6120.0
+B2,1200,1200,6415.9
+C2,2400,1200,6567.7
+D2,4200,1200,6525.5
+A3,0,2400,6240.0
+B3,1200,2400,6559.4
+C3,2400,2400,6734.8
+D3,4200,2400,6728.0
+```
+
+Its twelve corners make six panels. Each panel has the label of its corner with the lowest column and row, so panel A1 lies between the corners A1, B1, A2 and B2.
+
+```text
+      A      B      C      D
+  1   +------+------+------+
+      |  A1  |  B1  |  C1  |
+  2   +------+------+------+
+      |  A2  |  B2  |  C2  |
+  3   +------+------+------+
+```
+
+The second file has **the size classes**, which say how much warp a panel may have, by the length of its longest edge. In example/classes.csv, a panel of up to 1500 mm may have 12 mm. These limits are only an example, so supply those for your own glass.
+
+```text
+class,max_edge,max_warp
+small,1500,12
+medium,2500,20
+large,,30
+```
+
+To check this roof in 8 mm glass, build the program and run it from the top of the project:
+
+    stet build
     tmp/main example/roof.csv --classes example/classes.csv --thickness 8
+
+It prints this report:
 
 ```text
 6 panels of 8 mm glass: 3 flagged, 3 accepted
@@ -26,34 +71,14 @@ B1     small   1210   7.702  12.000    0.96  0.000   -6.843  6.041  0.996831  0.
 C1     medium  1801  11.721  20.000    1.47  0.000    1.718  6.449  0.998305  0.056241   0.014971  -0.000843
 ```
 
-An option that's given twice is refused, even with the same value. So put the openings and the triangles in one layout.
+Every panel is in one of the two lists. `edge` is its longest edge, `limit` is the warp that its class allows, and `over` is how far a flagged panel is past that. The three angles and the four `jig_` numbers are the same rotation, in two forms. The thickness only gives the `warp/t` column, and doesn't change the limits.
 
-It exits with 0 if no panel is flagged, 1 if any is, 2 for bad input and 3 if the report couldn't be written. A million panels take 3 to 4 seconds and 600 to 900 MB, with or without a layout. Ten million, the most that a layout allows, take about 40 seconds and 8 GB.
+The exit code is 0 if no panel is flagged, and 1 if any is. If the input is refused, there's a message in place of the report, and the code is 2. It's 3 if the report couldn't be written.
 
-## Input
-All lengths are in millimetres. The files are UTF-8, with commas between their cells.
-
-A cell in quotes may hold commas and doubled quotes, as in `"vent, 24"""`. But in every file, headings included, a quote must close on the line where it opens, and no cell may hold an LF or a CR. Otherwise the file is refused, and the message names that line. **So a real note of several lines is refused too,** since nothing can tell it from rows that lie between two ditto marks.
-
-**The grid** is a CSV file with the columns `corner,x,y,z`, and a line for each corner, in any order. Corners are labelled like a spreadsheet's cells (A1, B1, …, Z1, AA1), and must fill a rectangle that starts at A1, unless a layout says otherwise. Coordinates can be up to ±10¹², and are rounded to six decimal places as they're read.
-
-**The size classes** are a CSV file too, from the smallest to the largest:
-
-    class,max_edge,max_warp
-    small,1500,12
-    medium,2500,20
-    large,,30
-
-A class takes the panels whose longest edge, to the nearest millimetre, is at most `max_edge` and too long for the class before. The last class leaves `max_edge` blank, and takes the rest. `max_warp` is the allowed twist, with up to three decimal places. These limits are only an example.
-
-`max_edge` is a whole number, and may have zeros after a point, as in `1500.00` or `800.000`. But one that's under 100 and has exactly three decimals, such as `2.000`, is refused, since it may mean 2000. So is any with a real fraction.
-
-No file has comments, so delete a line that you don't want. A class whose name begins with `#`, spaces aside, is refused. A `#` later in a name is fine.
-
-**The thickness** is stated in the report and gives its `warp/t` column. It doesn't change the limits, so supply those for the glass that you're using.
+A million panels take 3 to 4 seconds and 600 to 900 MB. Ten million take about 40 seconds and 8 GB.
 
 ## Flat and bent panels
-The gaskets take up a little warp, so some panels are simply laid in, while the others need clamps. To tell them apart, add `--flat MM`, where MM is 0 or more, with up to three decimal places. Anything else gives exit code 2 and no report.
+The gaskets take up a little warp, so some panels are simply laid in, while the others need clamps. To tell them apart, add `--flat MM`, where MM is 0 or more, with up to three decimal places. Any other value is refused.
 
 An accepted panel is `flat` if its warp is at most MM, on either side of its plane, and else `bent`. Exactly MM is flat, and so is every triangle. The accepted table gains a `fit` column, and the summary gives both counts. With `--flat 7.7`, the example's report has these lines:
 
@@ -70,7 +95,9 @@ C1     medium  bent  1801  11.721  20.000    1.47  0.000    1.718  6.449  0.9983
 `--flat` never changes a verdict. A panel that's over its class's limit is flagged even if its warp is within MM, and is counted as neither flat nor bent.
 
 ## Openings, ragged edges and triangles
-The rectangle runs from A1 to the furthest column and the furthest row in the grid file. Place A1 is the space between the corners A1, B1, A2 and B2, and so on. Each place is a four-sided panel, unless it's listed in the CSV file that `--layout FILE` names. That has three columns, and needs their headings even if it lists no places:
+The grid spans a rectangle, from A1 to the furthest column and the furthest row in its file. Each space between four corners is a *place*, and normally every place holds a four-sided panel. If some places have no glass, or have a triangle, list those in a *layout*, and add `--layout FILE`.
+
+A layout is a CSV file with three columns. It needs their headings even if it lists no places.
 
 - `panel` is a place's label, or a block such as `C2:D3`, from its lowest column and row to its highest.
 - `shape` is `open` or `triangle`. An open place has no glass, so it has no row in the report and no shape rule applies.
@@ -79,6 +106,8 @@ The rectangle runs from A1 to the furthest column and the furthest row in the gr
 A corner that no panel uses may be left out of the grid. If it's given, its line must be valid, but its position changes nothing. A missing corner is never taken for an opening.
 
 With a layout, the report has a `shape` column, which says `quad` or `triangle`, and its summary counts the open places.
+
+You can give only one layout, so put the openings and the triangles in the same file. Any option that's given twice is refused, even with the same value.
 
 **A ragged roof** has no glass in column A, and place B1 is cut across. So its grid needs none of the corners A1 to A4, nor B1:
 
@@ -93,9 +122,7 @@ With a layout, the report has a `shape` column, which says `quad` or `triangle`,
   4   .     +-----+-----+
 ```
 
-Its report begins like this:
-
-    6 panels of 8 mm glass: 2 flagged, 4 accepted; 3 left open
+Its report has six panels, and its summary ends with `3 left open`.
 
 **A dome's crown** is a row of triangles. Here the crown is row 1, so A1, B1 and C1 are the same point. Place A1 is without B1, and place B1 is without C1. The grid is on the left, and the layout on the right:
 
@@ -118,10 +145,8 @@ A layout is refused, with exit code 2 and no report, if
 - it leaves no glass
 - the rectangle has over 10,000,000 places, which means a mistyped label.
 
-A mistake in the layout is reported before a missing corner, and that before a panel's shape.
-
 ## How a panel is measured
-Panel A1 has the corners A1, B1, A2 and B2. Its plane goes through the first three, and its warp is the distance from B2 to that plane. The warp is rounded up to 0.001 mm, so a printed warp is over its limit exactly when the true one is.
+Panel A1's plane goes through the corners A1, B1 and A2. Its warp is the distance from B2 to that plane, on either side. The warp is rounded up to 0.001 mm, so a printed warp is over its limit exactly when the true one is.
 
 The panel's x axis runs from A1 to B1, its y axis is in the plane on A2's side, and its z axis is x × y. The angles and the jig rotation both take the building's axes to these.
 
@@ -139,9 +164,24 @@ A panel that can't be a pane of glass refuses the whole grid, with exit code 2 a
 
 This is there to catch swapped labels. A fourth corner that lies on B1 or A2 passes, as at a dome's crown in the last row.
 
-Exactly 10 mm passes both rules, which go by the coordinates as they were read. Only the first such panel, row by row, is named, and "no plane" is tried first.
+Exactly 10 mm passes both rules, which go by the coordinates as they were read. The message names the first panel, row by row, that breaks either rule. If that panel breaks both, it's said to have no plane.
+
+## The files in detail
+The files are UTF-8, with commas between their cells. They have no comments, so delete a line that you don't want.
+
+A cell in quotes may hold commas and doubled quotes, as in `"vent, 24"""`. But in every file, headings included, a quote must close on the line where it opens, and no cell may hold an LF or a CR. Otherwise the file is refused, and the message names that line. **So a real note of several lines is refused too,** since nothing can tell it from rows that lie between two ditto marks.
+
+**The grid's** lines may be in any order, and the column after Z is AA. The corners must fill a rectangle that starts at A1, unless a layout says otherwise. Coordinates can be up to ±10¹², and are rounded to six decimal places as they're read.
+
+**The size classes** go from the smallest to the largest. A class takes the panels whose longest edge, to the nearest millimetre, is at most `max_edge` and too long for the class before. The last class leaves `max_edge` blank, and takes the rest. `max_warp` may have up to three decimal places.
+
+`max_edge` is a whole number, and may have zeros after a point, as in `1500.00` or `800.000`. But one that's under 100 and has exactly three decimals, such as `2.000`, is refused, since it may mean 2000. So is any with a real fraction.
+
+Two classes can't share a name. A class whose name begins with `#`, spaces aside, is refused, but a `#` later in a name is fine.
 
 ## Limits
+Some mistakes in the input can't be told from a real roof, and some results may surprise you.
+
 - The numbering can decide a tapered panel's verdict, since it chooses the fourth corner. A trapezoid with sides of 1400 and 700 mm and a warp of 10 mm has a warp of 20 mm if the grid is numbered from the other end.
 - A swap of labels that leaves every panel convex can go unnoticed.
 - So can swapped labels among triangles, since any three corners with a plane make a valid one. Its size and rotation are then wrong, and it may face the other way.
@@ -154,47 +194,53 @@ Exactly 10 mm passes both rules, which go by the coordinates as they were read. 
 - A `#` in an ignored column is only a note, even if that column comes first. Its line still counts.
 
 ## What's proved
-These hold for all input, in every run that doesn't crash. They share three gaps:
+The compiler proves the statements below for all input, in every run that doesn't crash. The proofs begin with the cells that were read from the files, and end with the cells of the report's tables. The next section lists what they leave out.
 
-- **Splitting a line into cells is only tested,** as are telling which lines are blank and passing all the others on. So the proofs rule out a line that's swallowed by a quote, but not one that's lost another way, or a good file being refused. "The grid", "the classes" and "the layout" below mean those that were read.
-- **"Exact" goes by the coordinates as they were read,** to six decimal places. A warp of 2.0000004 mm can count as 2 mm.
-- **The report is proved as far as its tables' cells.** Lining those up as text, and the summary above them, are only tested.
+"Exact" goes by the coordinates as they were read, to six decimal places. So a warp of 2.0000004 mm can count as 2 mm.
 
-**Reading**
-- No row runs on into another line, and nor do the headings. A line that isn't blank refuses its file if it leaves a quote open or has a lone CR. That the message names that line is only tested.
-- A coordinate is what its digits say, to the nearest 0.000001 mm, and a number is refused only if it's out of range. Splitting it into a sign, digits and an exponent is only tested.
-- A line of the grid sets its own corner and no other, or else the file is refused.
-- With no layout, the corners are accepted exactly when they fill a rectangle with at least one panel. With a layout, they may lack just those that no panel uses, though working out which are unused is only tested. A refusal names the first missing corner, row by row.
-- A line of the layout that's accepted gives its shape to its own places and no others. Those are all inside the rectangle, and weren't listed before. A place that's called outside or listed twice really is. Reading a block such as `C2:D3`, and refusing a layout with no glass, are only tested.
-- With a layout, the rectangle is refused as too large exactly when it has over 10,000,000 places.
-- Size classes are accepted exactly when their `max_edge` rises from each to the next, the last leaves it blank and no two share a name. Reading a class's name and numbers is only tested.
-- Parsing a label and printing it gives back the same text, and every printed label parses back to itself.
-
-**Fitting**
-- Every place is counted exactly once: as open if the layout says so, and else as flagged or accepted.
-- Every whole length falls in exactly one class, and a panel's class is that of its longest edge.
+**The verdicts**
 - A panel is flagged if and only if its exact warp exceeds the limit of its class.
-- Its warp, and how far over a flagged panel is, are the exact lengths rounded up to 0.001 mm.
+- Every whole length falls in exactly one class, and a panel's class is that of its longest edge.
+- A panel's warp, and how far over a flagged panel is, are the exact lengths rounded up to 0.001 mm.
 - A triangle has a warp of 0, and is accepted.
+- Every place is counted exactly once: as open if the layout says so, and else as flagged or accepted.
 - A panel is measured at its own corners, and four-sided neighbours share the corners of their common edge.
-- A panel's figures and verdict depend only on its shape, its own corners and the classes. So a layout changes nothing for a four-sided panel, and a triangle's unused corner changes nothing.
-- A panel's rotation comes from its own corners. That the angles and the jig rotation are right is only tested.
-- A grid is refused for its shape exactly when a panel has no plane or a four-sided one isn't convex, by the rules above. It's refused for the first such panel, row by row, and for a rule that this panel breaks. Putting those into the message is only tested.
-- A four-sided panel whose longest edge rounds to less than 10 mm, as in a grid in metres, has no plane. One whose fourth corner lies on B1 or A2 always counts as convex.
+- A panel's figures, rotation and verdict depend only on its shape, its own corners and the classes.
+
+**The shape rules**
+- A grid is refused for its shape exactly when a panel has no plane or a four-sided one isn't convex. It's refused for the first such panel, row by row, and for a rule that this panel breaks.
+- A four-sided panel whose longest edge rounds to less than 10 mm, as in a grid in metres, has no plane.
+- One whose fourth corner lies on B1 or A2 counts as convex.
 
 **The report**
 - Each panel has exactly one row, in the table for its verdict, and there are no other rows below the headings.
-- A row's `panel`, `class`, `edge`, `warp`, `limit` and `over` are that panel's, each under its own heading. So are its shape, angles and jig rotation, though the word for a shape and the rounding of a rotation are only tested.
-- With `--flat MM`, an accepted panel's row says `flat` if its exact warp is at most MM or it's a triangle, and else `bent`. The accepted table has that column exactly when `--flat` is given, and the flagged table never does.
-- The flat and bent counts are those of the rows that say so, and add up to the accepted count.
-- `--flat` changes no verdict, no other column and no other cell.
+- A row's label, class, shape, edge, warp, limit, excess and rotation are that panel's, each under its own heading.
+- With `--flat MM`, an accepted panel's row says `flat` if its exact warp is at most MM or it's a triangle, and else `bent`. The flat and bent counts are those of the rows that say so, and add up to the accepted count.
+- The accepted table has a `fit` column exactly when `--flat` is given, and the flagged table never does. The option changes no verdict and no other column.
 - If the command line is valid and no file is refused, the command prints the report for those files once, and nothing else on standard output. It then exits with 1 if a panel is flagged and 0 if none is, or with 3 if the write failed.
-- If a file is refused, it prints no report and exits with 2.
+- If a file is refused, the command prints no report and exits with 2.
+
+**The input**
+- No row runs on into another line, and nor do the headings. A line that isn't blank refuses its file if it leaves a quote open or has a lone CR.
+- Parsing a label and printing it gives back the same text, and every printed label parses back to itself.
+- A coordinate is what its digits say, to the nearest 0.000001 mm, and a number is refused only if it's out of range.
+- A row of the grid sets its own corner and no other, or else the file is refused.
+- With no layout, the corners are accepted exactly when they fill a rectangle with at least one panel. With or without one, an accepted grid has every corner that a panel uses, and a refusal for a missing corner names the first, row by row.
+- Size classes are accepted exactly when their `max_edge` rises from each to the next, the last leaves it blank and no two share a name.
+- A layout that's accepted leaves some glass. Each of its rows gives its shape to its own places and no others, and those are inside the rectangle and weren't listed before. A place that's called outside or listed twice really is.
+- With a layout, the rectangle is refused as too large exactly when it has over 10,000,000 places.
 
 ## What's only tested
-- The angles and the jig rotation, which use floating point. Tests check that they agree, and that they lay the panel on its three corners, and that all four triangles of a flat parallelogram have its rotation.
-- The parts of reading that are named above. Generated grids, and generated spellings of a number, have to read back as they were written. Generated notes, extra columns and blank rows are added to the grid and the classes, which have to read as before, or be refused for a stray quote, a note of several lines or a repeated heading. Each kind of file is tried with pairs of slips in its notes, and with a line commented out. Every mix of up to six letters, spaces, commas, quotes, CRs and LFs is compared with a model that reads each line alone. Generated blocks have to read the same as a line for each of their places.
-- The report as text, including its summary, which other columns it has, the `warp/t` column and the order of the rows and columns. On generated roofs and walls, with and without a layout or `--flat`, every cell is compared with a simple model's, and each printed rotation has to give its own panel's axes. The two lists are also compared with awk's on a roof of 150,000 panels, as are its flat and bent panels, and on a million places that each have a line in the layout.
-- The command line, and the wording of the messages. On generated roofs with squashed and crossed panels, a refusal's whole message is compared with the model's.
-- That swapped labels are caught. Generated rectangles, with some warp, have to be refused once two neighbouring labels are swapped.
-- That the program doesn't crash. That's proved only of a few parts, such as reading a label or a coordinate. Overflow is checked at run time, so it would stop the program and not give a wrong answer.
+- **The angles and the jig rotation,** which use floating point. Tests check that they agree, that they lay the panel on its three corners, and that all four triangles of a flat parallelogram have its rotation.
+- **Turning a file into cells.** That covers splitting a line, telling which lines are blank, and passing all the others on. So the proofs rule out a line that's swallowed by a quote, but not one that's lost another way, or a good file being refused. The tests add notes, stray quotes, extra columns, blank rows and comments to good files, which have to read as before or be refused. They also compare every mix of up to six letters, spaces, commas, quotes, CRs and LFs with a model that reads each line alone.
+- **Reading some of those cells.** These are a class's name and numbers, a block such as `C2:D3`, and the split of a coordinate into its sign, digits and exponent. Generated grids and spellings of a number have to read back as they were written, and generated blocks the same as a line for each of their places.
+- **Working out which corners no panel uses,** and so may be left out of the grid.
+- **The report as text.** That covers its summary, which other columns it has, the order of its rows and columns, and lining them up. It also covers the `warp/t` column, the word for a shape and the rounding of a rotation. On generated roofs and walls, with and without a layout or `--flat`, every cell is compared with a simple model's. The lists are also compared with awk's, on a roof of 150,000 panels and on a layout of a million lines.
+- **The command line and the messages,** including the line, panel or rule that a message names, and which of several mistakes is reported. On generated roofs with squashed and crossed panels, the whole message is compared with the model's.
+- **That swapped labels are caught.** Generated rectangles, with some warp, have to be refused once two neighbouring labels are swapped.
+- **That the program doesn't crash.** That's proved only of a few parts, such as reading a label or a coordinate. Overflow is checked at run time, so it would stop the program and not give a wrong answer.
+
+## Working on the code
+`stet prove` checks the proofs, and `stet test --scripts` runs the tests. NOTES.md has the rules that must always hold, and the small ones that aren't given here.
+
+Start with src/main.stet, which has input.stet read the files, schedules.stet measure the roof and report.stet lay out the result. Each module's tests are beside it. Those in src/end_to_end/ run the whole command on a simulated machine, and the scripts in test/ run the built program.
