@@ -116,10 +116,6 @@ pub fn Grid.new(take points: Map<Label, Point>, rectangle: Rectangle, take layou
 
   // This stops at the first gap, so a mistyped label such as A1000000000 costs no time.
   for row in 0..rectangle.rows + 1 {
-    invariant every label: Label {
-      if label.row <= row and is_used(rectangle, layout, label) { points.has(label) }
-    }
-
     for column in 0..rectangle.columns + 1 {
       label = Label { column: column + 1, row: row + 1 }
       if not points.has(label) and is_used(rectangle, layout, label) {

@@ -28,6 +28,7 @@ pub proof fn each_panel_has_one_row(
   }
 
   if schedules.measure_roof(grid, size_classes) returns schedule {
+    // `measure_roof` lists each panel once, and both tables have a row for each that they hold.
     rows_name_their_panels(flagged_table(schedule, thickness), label)
     rows_name_their_panels(accepted_table(schedule, thickness, max_flat), label)
   }
