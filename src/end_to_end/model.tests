@@ -1,6 +1,5 @@
 // A slow and simple model of the command, for roofs of up to three places each way. It's written
 // from README.md, and has to share no code with the program.
-import arrays
 import vectors { vec3 }
 import server/scenarios { CommandResult }
 import ../textbook { V3 }
@@ -65,6 +64,12 @@ pub fn Job.shape_at(self, place: Position) -> ModelPlace {
   @layout.map(layout => layout.places[place.column][place.row]) else :quad
 }
 
+fn Job.points_around(self, place: Position) -> [ModelPoint; 4] {
+  var around = [[i128(0); 3]; 4]
+  for turn, corner in place.corners() { around[turn] = @points[corner.column][corner.row] }
+  around
+}
+
 // `cells` runs up to the limit or the excess. The rest of a row is in floating point.
 pub data ModelRow { is_flagged: Bool, cells: Text, warp: F64, axes: [V3; 3] }
 
@@ -75,8 +80,7 @@ pub type Prediction = refused(CommandResult) | reported(ModelReport)
 pub fn predict(job: Job) -> Prediction {
   var rows = List<ModelRow>(), open = 0
   for place in job.places() {
-    (name, corners) = (place.name(), place.corners())
-    around = arrays.map([0, 1, 2, 3], i => job.points[corners[i].column][corners[i].row])
+    (name, around) = (place.name(), job.points_around(place))
     match job.shape_at(place) {
       :open => open += 1
       :triangle(unused) => {
